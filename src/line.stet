@@ -14,7 +14,7 @@ pub data Ratio { numerator: i128, denominator: Int = 1 } where numerator >= 0 an
 pub data Piece { first: Level, last: Level, length: Offset, start: Offset, end: Offset }
   where start < end <= length
 
-fn Piece.width(self) -> Offset { @end - @start }
+pub fn Piece.width(self) -> Offset { @end - @start }
 
 // How far the line is above the threshold at an offset, times the line's length to keep it whole.
 fn Piece.excess(self, threshold: Level, at: Offset) -> Int {

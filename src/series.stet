@@ -1,0 +1,124 @@
+// One sensor's temperatures or light levels, joined by straight lines except across gaps.
+import ./fraction { Fraction, Sum }
+import ./line { Piece, Ratio }
+import ./units { Level }
+
+pub const ms_per_hour = 3_600_000
+pub const ms_per_day = 24 * ms_per_hour
+
+// Milliseconds since 1970. Unlike a Moment it has no finer part, so lines have whole lengths.
+pub type Instant = SafeInt
+
+// The longest wait between two readings, in milliseconds, that a line is drawn across.
+pub type GapLimit = Int where 1 <= it <= line.max_length
+
+// A span is empty if it doesn't end after it starts, as for a sowing that's still to come.
+pub data Span { start: Instant, end: Instant }
+
+pub fn Span.length(self) -> Int { max(@end - @start, 0) }
+
+fn Span.overlap(self, start: Instant, end: Instant) -> Span? {
+  shared_part = Span { start: max(@start, start), end: min(@end, end) }
+  if shared_part.length() > 0 { shared_part } else { none }
+}
+
+// What to add up along the lines. Warmth and light are doubled areas, and the others milliseconds.
+pub type Measure = warmth_above(Level) | time_below(Level) | light | time_measured
+
+fn Measure.amount(self, piece: Piece) -> Ratio {
+  match self {
+    :warmth_above(base) => piece.doubled_area_above(base)
+    :time_below(threshold) => piece.time_below(threshold)
+    :light => piece.doubled_area_above(0)
+    :time_measured => Ratio { numerator: piece.width() }
+  }
+}
+
+pub data Point { at: Instant, level: Level }
+
+pub data Series { points: List<Point>, gap_limit: GapLimit }
+  where every i in 1..points.size { points[i - 1].at < points[i].at }
+
+fn Series.is_gap(self, start: Instant, end: Instant) -> Bool { end - start > @gap_limit }
+
+// The part of the line between two neighboring readings that counts toward a span's total.
+fn Series.piece(self, earlier: Point, later: Point, span: Span) -> Piece? {
+  // A gap adds nothing, and every other line that reaches into the span is counted.
+  claim (result is not none)
+    == (later.at - earlier.at <= @gap_limit
+      and max(earlier.at, span.start) < min(later.at, span.end))
+
+  // The piece lies on the line between the readings, and has just the time that's in the span.
+  claim if result is some(piece) {
+    piece.first == earlier.level
+      and piece.last == later.level
+      and piece.length == later.at - earlier.at
+  }
+
+  claim if result is some(piece) {
+    every at in earlier.at..later.at {
+      (piece.start <= at - earlier.at < piece.end) == (span.start <= at < span.end)
+    }
+  }
+
+  if @is_gap(earlier.at, later.at) { return none }
+  counted = try span.overlap(earlier.at, later.at)
+  Piece {
+    first: earlier.level,
+    last: later.level,
+    length: later.at - earlier.at,
+    start: counted.start - earlier.at,
+    end: counted.end - earlier.at,
+  }
+}
+
+pub fn Series.total(self, measure: Measure, span: Span) -> Fraction {
+  var sum = Sum()
+  first_after_start = @points.partition_point(point => point.at <= span.start)
+  for i in max(first_after_start, 1)..@points.size {
+    if @points[i - 1].at >= span.end { break }
+    if @piece(@points[i - 1], @points[i], span) is some(piece) { sum.add(measure.amount(piece)) }
+  }
+
+  sum.total()
+}
+
+// The parts of a span that fall in gaps, in order. Waiting too long for the first reading, or after
+// the last, is a gap too.
+pub fn Series.gaps(self, span: Span) -> List<Span> {
+  claim result.is_empty() == not @has_gap(span)
+
+  if @points.is_empty() {
+    return if @is_gap(span.start, span.end) { [span] } else { [] }
+  }
+
+  var gaps = List<Span>()
+  if @gap(span.start, @points[0].at, span) is some(gap) { gaps.push(gap) }
+  spec starts_with_gap = not gaps.is_empty()
+  for i in 1..@points.size {
+    invariant gaps.is_empty()
+      == (not starts_with_gap
+        and every k in 1..i { not @misses(@points[k - 1].at, @points[k].at, span) })
+
+    if @gap(@points[i - 1].at, @points[i].at, span) is some(gap) { gaps.push(gap) }
+  }
+
+  if @gap(@points[@points.size - 1].at, span.end, span) is some(gap) { gaps.push(gap) }
+  gaps
+}
+
+fn Series.gap(self, start: Instant, end: Instant, span: Span) -> Span? {
+  if @is_gap(start, end) { span.overlap(start, end) } else { none }
+}
+
+// A silence from `start` to `end` is longer than the limit, and some of it is in the span.
+pub spec fn Series.misses(self, start: Int, end: Int, span: Span) -> Bool {
+  end - start > @gap_limit and max(start, span.start) < min(end, span.end)
+}
+
+pub spec fn Series.has_gap(self, span: Span) -> Bool {
+  if @points.size == 0 { return @misses(span.start, span.end, span) }
+  @misses(span.start, @points[0].at, span)
+    or @misses(@points[@points.size - 1].at, span.end, span)
+    or any i in 1..@points.size { @misses(@points[i - 1].at, @points[i].at, span) }
+}
