@@ -1,0 +1,153 @@
+// Reads the sensors' CSV files, and sorts their rows into a series for each sensor and quantity.
+import csv
+import unicode
+import zone { Zone }
+import ./mistake { Invalid, Place }
+import ./series { GapLimit, Instant, Point, Series }
+import ./units { Level, Measurement }
+
+// These are also the names of the columns.
+pub type Quantity = temperature | light
+
+// A sensor's name is its `unicode.name_key`, and is empty for rows that don't name one.
+pub data Channel { sensor: Text, quantity: Quantity }
+
+pub data Readings { channels: Map<Channel, Series> }
+
+// The time of the newest reading from any sensor.
+pub fn Readings.latest(self) -> Instant? {
+  @channels.filter_map((_, series) => series.points.last()?.at).max()
+}
+
+// `unit` comes from a heading such as "temperature (F)", and is empty if there's none.
+type Column { index: Size, unit: Text }
+
+type Columns { time: Column, sensor: Column?, quantities: List<(Quantity, Column)> }
+
+fn find_column(headings: [Text], wanted: Str) -> Column? {
+  var found: Column? = none
+  for index, heading in headings {
+    (name, rest) = heading.cut('(')
+    if not name.trim().equals_no_case_ascii(wanted) { continue }
+    if found is not none { fail Invalid("there are two {wanted} columns") }
+    found = Column { index, unit: (rest else "").trim().trim_suffix(")").trim() }
+  }
+
+  found
+}
+
+fn find_columns(headings: [Text]) -> Columns {
+  time = find_column(headings, "time") else fail Invalid("the heading needs a time column")
+  if not time.unit.is_empty() {
+    fail Invalid("give the time zone in the plan or in each time, and not in the heading")
+  }
+
+  var quantities = List<(Quantity, Column)>()
+  for quantity in Quantity.all {
+    if find_column(headings, quantity.name) is some(column) { quantities.push((quantity, column)) }
+  }
+
+  if quantities.is_empty() {
+    fail Invalid("the heading needs a temperature or a light column")
+  }
+
+  Columns { time, sensor: find_column(headings, "sensor"), quantities }
+}
+
+// When the clocks go back, they show some times twice. Such a time means the first of the two that
+// comes after the sensor's previous row.
+fn parse_time(text: Str, clocks: Zone, previous: Instant?) -> Instant {
+  parsed =
+    zone.parse_iso8601(text) else fail Invalid("'{text}' isn't a time such as 2026-03-01 14:30")
+  match parsed.moment_in(clocks) {
+    :unique(moment) => moment.ms()
+    :skipped(_, _) => fail Invalid("the clocks skipped '{text}'")
+    :ambiguous(first, second) => {
+      before = previous else return first.ms()
+      if before < first.ms() { return first.ms() }
+      if before < second.ms() { return second.ms() }
+      fail Invalid("the clocks showed '{text}' twice, so it needs an offset such as +01:00")
+    }
+  }
+}
+
+fn parse_level(text: Str, quantity: Quantity, default_unit: Str) -> Level {
+  match quantity {
+    :temperature => Measurement.parse(text, default_unit).temperature()
+    :light => Measurement.parse(text, default_unit).light()
+  } catch problem {
+    fail Invalid("the {quantity.name} '{text}' {problem.message}")
+  }
+}
+
+// `file` is an index into the Collector's `files`.
+type Entry { point: Point, file: Size, line: Size }
+
+// Gathers rows from any number of files, in any order.
+pub type Collector { files: List<Text> = [], entries: Map<Channel, List<Entry>> = Map() }
+
+pub fn Collector.new() -> Collector { Collector {} }
+
+pub fn Collector.add_file(edit self, file: Str, text: Str, clocks: Zone) {
+  @add_rows(file, text, clocks) catch csv.ParseError(e) {
+    fail Place { file, line: e.line }.mistake("{e.kind.message()}")
+  }
+}
+
+fn Collector.add_rows(edit self, file: Str, text: Str, clocks: Zone) {
+  @files.push(file)
+  var rows = csv.named_reader(text, ',')
+  columns = find_columns(rows.names) catch e {
+    fail Place { file, line: rows.line }.mistake(e.message)
+  }
+
+  while rows.next() {
+    @add_row(rows.row, rows.line, columns, clocks) catch e {
+      fail Place { file, line: rows.line }.mistake(e.message)
+    }
+  }
+}
+
+fn Collector.add_row(edit self, cells: [Text], line: Size, columns: Columns, clocks: Zone) {
+  sensor = if columns.sensor is some(column) { unicode.name_key(cells[column.index]) } else { "" }
+  for (quantity, column) in columns.quantities {
+    cell = cells[column.index].trim()
+    if cell.is_empty() { continue }
+
+    edit entries = @entries.get_or_insert(Channel { sensor, quantity }, [])
+    at = parse_time(cells[columns.time.index].trim(), clocks, entries.last()?.point.at)
+    point = Point { at, level: parse_level(cell, quantity, column.unit) }
+    entries.push(Entry { point, file: @files.size - 1, line })
+  }
+}
+
+fn Collector.place(self, entry: Entry) -> Place {
+  Place { file: @files[entry.file], line: entry.line }
+}
+
+// Exports often overlap, so a reading that's repeated exactly is kept once.
+fn Collector.distinct_points(self, quantity: Quantity, entries: [Entry]) -> List<Point> {
+  in_order = entries.sorted_by(entry => entry.point.at)
+  var points = List<Point>()
+  for i, entry in in_order {
+    if i == 0 or in_order[i - 1].point.at < entry.point.at {
+      points.push(entry.point)
+    } else if in_order[i - 1].point != entry.point {
+      other = @place(in_order[i - 1]).text()
+      fail @place(entry).mistake(
+        "this {quantity.name} differs from the one at {other}, for the same sensor and time"
+      )
+    }
+  }
+
+  points
+}
+
+pub fn Collector.readings(self, gap_limit: GapLimit) -> Readings {
+  var channels = Map<Channel, Series>()
+  for channel, entries in @entries {
+    channels[channel] = Series { points: @distinct_points(channel.quantity, entries), gap_limit }
+  }
+
+  Readings { channels }
+}

@@ -1,0 +1,71 @@
+import time
+import tzdata
+
+fn read_files(texts: [Str]) -> Readings {
+  london = tzdata.load("Europe/London") else panic("that's a zone")
+  var collector = Collector()
+  for i, text in texts { collector.add_file("{i + 1}.csv", text, london) }
+  collector.readings(series.ms_per_hour)
+}
+
+fn refusal(texts: [Str]) -> Text {
+  _ = read_files(texts) catch e { return e.text() }
+  "accepted"
+}
+
+fn utc_times(text: Str) -> Text {
+  points = read_files([text]).channels.values()[0].points
+  points.map(point => zone.format("%H:%M", Moment.from_ms(point.at))).join(" ")
+}
+
+test "units, order, repeats and the split into files make no difference" {
+  plain =
+    "time,sensor,temperature,light\n2026-03-01 08:00,bench,10C,\n2026-03-01 09:00,bench,20C,100umol"
+  warm = "Temperature (°F), Time ,battery,Sensor\r\n68,2026-03-01T10:00+01:00,low,Bench\r\n"
+  rest = "time,sensor,light (lux),temperature\n2026-03-01 09:00,bench,5400,20C\n\n2026-03-01 08:00, BENCH, , 50F\n"
+  expect read_files([warm, rest]) == read_files([plain])
+}
+
+test "sensors are kept apart" {
+  readings = read_files([
+    "time,sensor,temperature\n2026-03-01 08:00,a,1C\n2026-03-01 08:00,b,2C\n2026-03-01 09:00,b,2C",
+  ])
+  expect readings.channels.map((channel, series) => "{channel.sensor} {series.points.size}")
+    == ["a 1", "b 2"]
+  expect readings.latest() == time.parse("2026-03-01T09:00:00Z")?.ms()
+}
+
+test "a log in local time runs straight through the clocks going back" {
+  rows = ["00:40", "01:10", "01:40", "01:10", "01:40", "02:10"].map(at => "2026-10-25 {at},5C\n")
+  expect utc_times("time,temperature\n" + rows.join("")) == "23:40 00:10 00:40 01:10 01:40 02:10"
+  expect refusal(["time,temperature\n" + rows.reversed().join("")])
+    == "1.csv:3: the clocks showed '2026-10-25 01:40' twice, so it needs an offset such as +01:00"
+}
+
+test "readings that contradict each other are refused" {
+  expect refusal([
+    "time,temperature\n2026-03-01 08:00,10C",
+    "time,temperature\n\n2026-03-01 08:00,10F",
+  ]) == "2.csv:3: this temperature differs from the one at 1.csv:2, for the same sensor and time"
+}
+
+test "a bad heading is refused" {
+  expect refusal([each("", "when,temperature")]) == "1.csv:1: the heading needs a time column"
+  expect refusal(["time,temp"]) == "1.csv:1: the heading needs a temperature or a light column"
+  expect refusal(["time,light,Light (lux)"]) == "1.csv:1: there are two light columns"
+  expect refusal(["time (UTC),light"])
+    == "1.csv:1: give the time zone in the plan or in each time, and not in the heading"
+}
+
+fn row_refusal(row: Str) -> Text { refusal(["time,temperature,light\n{row}"]) }
+
+test "a bad row is refused with its line" {
+  expect row_refusal("2026-03-01 08:00,20,")
+    == "1.csv:2: the temperature '20' needs C or F after the number"
+  expect row_refusal("2026-03-01 08:00,,-1lux")
+    == "1.csv:2: the light '-1lux' isn't between 0 and 2000klux"
+  expect row_refusal("2026-02-30 08:00,20C,")
+    == "1.csv:2: '2026-02-30 08:00' isn't a time such as 2026-03-01 14:30"
+  expect row_refusal("2026-03-29 01:30,20C,") == "1.csv:2: the clocks skipped '2026-03-29 01:30'"
+  expect row_refusal("2026-03-01 08:00,20,5C,").starts_with("1.csv:2: ")
+}
