@@ -1,0 +1,89 @@
+const pea = "gap limit: 3h\nplanting: Pea\nsown: 2026-03-01\nbase: 5C\n"
+
+fn refusal(text: Str) -> Text {
+  _ = Plan.parse("plan", text) catch e { return e.text() }
+  "accepted"
+}
+
+test "every setting is read" {
+  plan = Plan.parse(
+    "plan",
+    """
+      # The lean-to
+      Zone: America/New_York
+      gap limit: 1h30m
+      recent days: 10
+
+      planting: Tomato #2
+        sown: 2026-03-01 09:30
+        base: 50F
+        chill below: 10C
+        sensor: Bench
+        light sensor: roof
+        Milestone First truss: 90 F-days, 20 mol
+      """,
+  )
+
+  expect plan.gap_limit == 90 * 60_000 and plan.recent_days == 10
+  [tomato] = plan.plantings else panic("there's one planting")
+  expect tomato.name == "Tomato #2" and tomato.milestones[0].name == "First truss"
+  expect tomato.sown == time.parse("2026-03-01T14:30:00Z")?.ms()
+  expect tomato.base.level == tomato.chill_below.level
+  expect tomato.sensor == "bench" and tomato.light_sensor == "roof"
+}
+
+test "what's left out has a default" {
+  plan = Plan.parse("plan", each("", "\u{feff}") + pea)
+  expect plan.recent_days == 7 and plan.clocks.name() == "UTC"
+  expect plan.plantings[0].chill_below.written == "45F"
+}
+
+test "a sowing on a day with no midnight starts when that day does" {
+  plan = Plan.parse("plan", "zone: America/Havana\n" + pea.replace("03-01", "03-08"))
+  expect plan.plantings[0].sown == time.parse("2026-03-08T01:00:00-04:00")?.ms()
+}
+
+test "a quota of warmth is the same in either scale" {
+  place = Place { file: "plan", line: 1 }
+  expect parse_quota("0.5 C-days", place).amount.compare(parse_quota("0.9f-days", place).amount)
+    == 0
+}
+
+test "a milestone also needs what the earlier ones did" {
+  plan = Plan.parse("plan", pea + "milestone A: 9 chill-hours, 1 C-days\nmilestone B: 2 C-days")
+  expect plan.plantings[0].milestones[1].quotas.map(quota => quota.need) == [:warmth, :chill]
+}
+
+test "a plan's layout is checked" {
+  expect refusal("") == "plan:1: the plan needs a 'planting' line"
+  expect refusal(pea.replace("gap limit: 3h", "")) == "plan:1: the plan needs a 'gap limit' line"
+  expect refusal(pea.replace("base: 5C", "")) == "plan:2: Pea needs a 'base' line"
+  expect refusal(pea + "base: 6C") == "plan:5: 'base' is given twice"
+  expect refusal(pea + "sensor") == "plan:5: expected 'key: value'"
+  expect refusal(pea + "sensor: ") == "plan:5: 'sensor' has no value"
+  expect refusal("base: 5C\n" + pea)
+    == "plan:1: the plan has no 'base', only gap limit, zone, recent days"
+  expect refusal(pea + "zone: UTC")
+    == "plan:5: Pea has no 'zone', only sown, base, chill below, sensor, light sensor, milestone"
+}
+
+test "a plan's values are checked" {
+  expect refusal(pea.replace("3h", "3")) == "plan:1: '3' isn't a length of time such as 90m or 3h"
+  expect refusal(pea.replace("3h", "0h")) == "plan:1: '0h' isn't between 1ms and 365d"
+  expect refusal("zone: Mars\n" + pea) == "plan:1: 'Mars' isn't a time zone such as Europe/London"
+  expect refusal("recent days: 0\n" + pea) == "plan:1: '0' isn't a number of days such as 7"
+  expect refusal(pea.replace("03-01", "02-30"))
+    == "plan:3: '2026-02-30' isn't a date such as 2026-03-01"
+  expect refusal(pea.replace("5C", "5")) == "plan:4: '5' needs C or F after the number"
+}
+
+test "a plan's milestones are checked" {
+  expect refusal(pea + "milestone: 1 mol") == "plan:5: expected 'milestone NAME: QUOTA'"
+  expect refusal(pea + "milestone A: 0 mol") == "plan:5: '0 mol' isn't more than zero"
+  expect refusal(pea + "milestone A: 60")
+    == "plan:5: '60' needs C-days, F-days, chill-hours or mol after the number"
+  expect refusal(pea + "milestone A: 1 C-days, 2 F-days")
+    == "plan:5: there are two quotas of warmth"
+  expect refusal(pea + "milestone A: 5 C-days\nmilestone B: 1 mol\nmilestone C: 8 F-days")
+    == "plan:7: this needs less warmth than an earlier milestone, but quotas count from sowing"
+}
