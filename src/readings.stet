@@ -9,7 +9,9 @@ import ./units { Level, Measurement }
 // These are also the names of the columns.
 pub type Quantity = temperature | light
 
-// A sensor's name is its `unicode.name_key`, and is empty for rows that don't name one.
+pub const unnamed_sensor = "unnamed"
+
+// A sensor's name is its `unicode.name_key`.
 pub data Channel { sensor: Text, quantity: Quantity }
 
 pub data Readings { channels: Map<Channel, Series> }
@@ -17,6 +19,13 @@ pub data Readings { channels: Map<Channel, Series> }
 // The time of the newest reading from any sensor.
 pub fn Readings.latest(self) -> Instant? {
   @channels.filter_map((_, series) => series.points.last()?.at).max()
+}
+
+pub fn Readings.sensors(self, quantity: Quantity) -> List<Text> {
+  @channels.keys()
+    .filter(channel => channel.quantity == quantity)
+    .map(channel => channel.sensor)
+    .sorted()
 }
 
 // `unit` comes from a heading such as "temperature (F)", and is empty if there's none.
@@ -109,7 +118,8 @@ fn Collector.add_rows(edit self, file: Str, text: Str, clocks: Zone) {
 }
 
 fn Collector.add_row(edit self, cells: [Text], line: Size, columns: Columns, clocks: Zone) {
-  sensor = if columns.sensor is some(column) { unicode.name_key(cells[column.index]) } else { "" }
+  name = if columns.sensor is some(column) { cells[column.index].trim() } else { "" }
+  sensor = unicode.name_key(if name.is_empty() { unnamed_sensor } else { name })
   for (quantity, column) in columns.quantities {
     cell = cells[column.index].trim()
     if cell.is_empty() { continue }
