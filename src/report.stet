@@ -3,6 +3,7 @@ import printf { replace_control_chars }
 import unicode
 import ./fraction { Fraction }
 import ./growth { Growth, Source }
+import ./milestones { reached }
 import ./plan { Need, Plan }
 import ./readings { Readings, unnamed_sensor }
 import ./series { Instant, Span }
@@ -38,12 +39,27 @@ fn gap_row(source: Source, span: Span, style: Style) -> List<Text>? {
   ]
 }
 
+fn dated(name: Str, at: Instant, is_uncertain: Bool, style: Style) -> Text {
+  mark = if is_uncertain { " (uncertain: after a gap)" } else { "" }
+  "{name} on {style.date(at)}{mark}"
+}
+
+fn milestone_rows(growth: Growth, style: Style) -> List<List<Text>> {
+  var rows = List<List<Text>>()
+  for milestone in growth.planting.milestones {
+    found = reached(growth, milestone) else return rows + [["next", milestone.name]]
+    rows.push(["reached", dated(milestone.name, found.at, found.is_uncertain, style)])
+  }
+
+  rows
+}
+
 fn planting_report(growth: Growth, style: Style) -> Text {
   title = "{replace_control_chars(growth.planting.name)}, sown {style.date(growth.planting.sown)}"
   totals = Need.all.map(need => total_row(growth, need, style))
   gaps =
     [growth.temperature, growth.light].filter_map(source => gap_row(source, growth.span, style))
-  "{title}\n{indented_table(totals + gaps)}"
+  "{title}\n{indented_table(totals + gaps + milestone_rows(growth, style))}"
 }
 
 pub fn report(plan: Plan, readings: Readings, latest: Instant, style: Style) -> Text {
