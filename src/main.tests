@@ -144,3 +144,63 @@ test "dates are the grower's own" with scenarios {
   expect progress("milestone A: 23 C-days", rows, "zone: America/New_York")
     == ["reached A on 2026-03-01"]
 }
+
+const warm_day: List<Text> = [
+  "01 00:00,20C,500umol",
+  "01 12:00,20C,500umol",
+  "02 00:00,20C,500umol",
+]
+
+fn after_warm_day(milestones: Str, later_rows: [Str] = [], settings: Str = "") -> List<Text> {
+  progress(milestones, warm_day.map(row => row[..]) + later_rows, settings)
+}
+
+test "only the next milestone is estimated, by its slowest quota" with scenarios {
+  expect after_warm_day("milestone A: 30 C-days, 200 mol\nmilestone B: 99 C-days") == [
+    "next A around 2026-03-05",
+    "20.0 C-days to go, at 10.0 a day over 24.0 recent hours",
+    "156.8 mol to go, at 43.2 a day over 24.0 recent hours",
+  ]
+}
+
+test "an estimate treats midnight as a reached milestone does" with scenarios {
+  expect after_warm_day("milestone A: 30 C-days")[0] == "next A around 2026-03-03"
+  expect after_warm_day("milestone A: 10.0000000001 C-days")
+    == ["next A around 2026-03-02", "0.1 C-days to go, at 10.0 a day over 24.0 recent hours"]
+}
+
+test "the pace comes from the recent days alone" with scenarios {
+  expect after_warm_day(
+    "milestone A: 100 C-days",
+    ["02 12:00,40C,", "03 00:00,20C,"],
+    "recent days: 1",
+  ) == ["next A around 2026-03-06", "70.0 C-days to go, at 20.0 a day over 24.0 recent hours"]
+}
+
+test "a gap marks an estimate, but doesn't slow its pace" with scenarios {
+  expect after_warm_day("milestone A: 30 C-days", [each("05 00:00,20C,", "05 00:00,,0lux")]) == [
+    "next A around 2026-03-06 (uncertain: after a gap)",
+    "20.0 C-days to go, at 10.0 a day over 24.0 recent hours",
+  ]
+}
+
+test "a sensor that's merely slower than another isn't estimated late" with scenarios {
+  expect after_warm_day("milestone A: 30 C-days", ["02 11:00,,0lux"])[0]
+    == "next A around 2026-03-03"
+}
+
+test "an estimate that can't be made says why" with scenarios {
+  expect after_warm_day("milestone A: 9 chill-hours")[0]
+    == "next A: no estimate without recent progress"
+  expect after_warm_day("milestone A: 999999999999 C-days")[0]
+    == "next A: over a year away at the recent pace"
+  expect after_warm_day("milestone A: 30 C-days", ["20 00:00,20C,"])
+    == ["next A: no estimate without recent readings", "20.0 C-days to go"]
+  expect progress("milestone A: 5 mol", ["01 00:00,20C,", "01 12:00,20C,"])
+    == ["next A: no estimate without recent readings", "5.0 mol to go"]
+}
+
+test "a sowing that's still to come is estimated from its own date" with scenarios {
+  output = warmth(pea.replace("03-01", "04-01") + "milestone A: 5 C-days", one_day).stdout
+  expect output.contains("warmth  not measured\n") and output.contains("A around 2026-04-03\n")
+}

@@ -1,10 +1,11 @@
 // The report that the command prints.
 import printf { replace_control_chars }
 import unicode
+import ./estimate { Estimate, Shortfall, estimate }
 import ./fraction { Fraction }
 import ./growth { Growth, Source }
 import ./milestones { reached }
-import ./plan { Need, Plan }
+import ./plan { Need, Plan, RecentDays }
 import ./readings { Readings, unnamed_sensor }
 import ./series { Instant, Span }
 import ./style { Style, hours }
@@ -39,33 +40,52 @@ fn gap_row(source: Source, span: Span, style: Style) -> List<Text>? {
   ]
 }
 
-fn dated(name: Str, at: Instant, is_uncertain: Bool, style: Style) -> Text {
+fn marked_date(at: Instant, is_uncertain: Bool, style: Style) -> Text {
   mark = if is_uncertain { " (uncertain: after a gap)" } else { "" }
-  "{name} on {style.date(at)}{mark}"
+  "{style.date(at)}{mark}"
 }
 
-fn milestone_rows(growth: Growth, style: Style) -> List<List<Text>> {
+fn shortfall_text(missing: Shortfall, style: Style) -> Text {
+  // Rounding up keeps an unmet quota from showing 0.0 to go.
+  to_go = "{style.amount(missing.need, missing.amount, :ceiling)} to go"
+  pace = missing.daily_pace else return to_go
+  "{to_go}, at {style.number(missing.need, pace)} a day over {hours(missing.time_measured)} recent hours"
+}
+
+fn estimate_rows(name: Str, next: Estimate, style: Style) -> List<List<Text>> {
+  headline = match next.outlook {
+    :expected(at) => "{name} around {marked_date(at, next.is_uncertain, style)}"
+    :undated(why) => "{name}: {why.reason}"
+  }
+
+  [["next", headline]] + next.shortfalls.map(missing => ["", shortfall_text(missing, style)])
+}
+
+// A milestone has the quotas of those before it, so none is reached after the first that isn't.
+fn milestone_rows(growth: Growth, recent_days: RecentDays, style: Style) -> List<List<Text>> {
   var rows = List<List<Text>>()
   for milestone in growth.planting.milestones {
-    found = reached(growth, milestone) else return rows + [["next", milestone.name]]
-    rows.push(["reached", dated(milestone.name, found.at, found.is_uncertain, style)])
+    found = reached(growth, milestone) else return rows
+      + estimate_rows(milestone.name, estimate(growth, milestone, recent_days), style)
+
+    rows.push(["reached", "{milestone.name} on {marked_date(found.at, found.is_uncertain, style)}"])
   }
 
   rows
 }
 
-fn planting_report(growth: Growth, style: Style) -> Text {
+fn planting_report(growth: Growth, recent_days: RecentDays, style: Style) -> Text {
   title = "{replace_control_chars(growth.planting.name)}, sown {style.date(growth.planting.sown)}"
   totals = Need.all.map(need => total_row(growth, need, style))
   gaps =
     [growth.temperature, growth.light].filter_map(source => gap_row(source, growth.span, style))
-  "{title}\n{indented_table(totals + gaps + milestone_rows(growth, style))}"
+  "{title}\n{indented_table(totals + gaps + milestone_rows(growth, recent_days, style))}"
 }
 
 pub fn report(plan: Plan, readings: Readings, latest: Instant, style: Style) -> Text {
   var text = "Readings through {style.clocks.format("%F %H:%M %Z", Moment.from_ms(latest))}\n"
   for planting in plan.plantings {
-    text.add("\n" + planting_report(Growth(planting, readings, latest), style))
+    text.add("\n" + planting_report(Growth(planting, readings, latest), plan.recent_days, style))
   }
 
   text

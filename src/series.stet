@@ -83,6 +83,12 @@ pub fn Series.total(self, measure: Measure, span: Span) -> Fraction {
   sum.total()
 }
 
+// The time up to which the next reading can't change the totals. That's the last reading, unless
+// the silence since then is already a gap.
+pub fn Series.settled_until(self, now: Instant) -> Instant {
+  if @points.last() is some(last) and not @is_gap(last.at, now) { last.at } else { now }
+}
+
 // The parts of a span that fall in gaps, in order. Waiting too long for the first reading, or after
 // the last, is a gap too.
 pub fn Series.gaps(self, span: Span) -> List<Span> {

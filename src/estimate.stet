@@ -1,0 +1,74 @@
+// Estimates when a milestone will be reached, if the greenhouse keeps the pace of its recent days.
+import ./fraction { Fraction }
+import ./growth { Growth }
+import ./milestones { follows_gap }
+import ./plan { Milestone, Need, Quota, RecentDays }
+import ./series { Instant, Span, ms_per_day }
+
+// What's missing from one quota. `daily_pace` is a mean over `time_measured` milliseconds, and is
+// supposed to hold from `resumes` on.
+pub data Shortfall {
+  need: Need,
+  amount: Fraction,
+  daily_pace: Fraction?,
+  time_measured: Fraction,
+  resumes: Instant,
+}
+
+pub table NoDate | reason: Str {
+  no_readings    | "no estimate without recent readings"
+  stalled        | "no estimate without recent progress"
+  too_far        | "over a year away at the recent pace"
+}
+
+pub type Outlook = expected(Instant) | undated(NoDate)
+
+pub data Estimate { outlook: Outlook, is_uncertain: Bool, shortfalls: List<Shortfall> }
+
+// The recent days are whole ones, so that day and night weigh the same whenever the log ends. They
+// may reach back before the sowing, since the pace is the greenhouse's and not the plant's.
+fn shortfall(growth: Growth, quota: Quota, recent_days: RecentDays) -> Shortfall? {
+  amount = quota.amount.minus(growth.total(quota.need, growth.span))
+  if not amount.is_positive() { return none }
+
+  series = growth.source(quota.need).series
+  settled = series.settled_until(growth.span.end)
+  recent = Span { start: settled - recent_days * ms_per_day, end: settled }
+  Shortfall {
+    need: quota.need,
+    amount,
+    daily_pace: growth.daily_mean(quota.need, recent),
+    time_measured: series.total(:time_measured, recent),
+    resumes: max(settled, growth.span.start),
+  }
+}
+
+// Returns the millisecond during which the quota would be met, as for a milestone that's reached.
+fn Shortfall.time_met(self) -> Instant {
+  pace = @daily_pace else fail NoDate.no_readings
+  if not pace.is_positive() { fail NoDate.stalled }
+
+  days = @amount.divided_by(pace)
+  if days.compare(Fraction(365)) > 0 { fail NoDate.too_far }
+  wait = days.times(ms_per_day).rounded(:ceiling).to_int() else panic("it's at most a year")
+  @resumes + wait - 1
+}
+
+fn outlook(shortfalls: [Shortfall]) -> Outlook {
+  times = shortfalls.map(missing => missing.time_met()) catch why { return :undated(why) }
+  :expected(times.max() else panic("a milestone that isn't reached is short of something"))
+}
+
+// The milestone has to be one that isn't reached yet.
+pub fn estimate(growth: Growth, milestone: Milestone, recent_days: RecentDays) -> Estimate {
+  // An estimate is uncertain exactly when there has been a gap since the sowing.
+  claim result.is_uncertain
+    == any quota in milestone.quotas { growth.source(quota.need).series.has_gap(growth.span) }
+
+  shortfalls = milestone.quotas.filter_map(quota => shortfall(growth, quota, recent_days))
+  Estimate {
+    outlook: outlook(shortfalls),
+    is_uncertain: follows_gap(growth, milestone, growth.span.end),
+    shortfalls,
+  }
+}
