@@ -14,12 +14,13 @@ data Options {
   plan: cli.File,
   readings: ReadingFiles,
   fahrenheit: Bool,  // show warmth in F-days and not C-days
+  daily: Bool,       // also list each day's warmth, chill and light
 }
 
 type ReadingFiles = List<cli.FileOrDash> where it.size > 0
 
 Options is cli.Cli {
-  plan as "PLAN", readings as "READINGS", fahrenheit as "-f --fahrenheit"
+  plan as "PLAN", readings as "READINGS", fahrenheit as "-f --fahrenheit", daily as "-d --daily"
 }
 
 fn run(options: Options) -> Text {
@@ -37,6 +38,7 @@ fn run(options: Options) -> Text {
   style = Style {
     clocks: plan.clocks,
     warmth_unit: if options.fahrenheit { :fahrenheit_days } else { :celsius_days },
+    lists_days: options.daily,
   }
 
   report(plan, readings, latest, style)

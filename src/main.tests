@@ -204,3 +204,29 @@ test "a sowing that's still to come is estimated from its own date" with scenari
   output = warmth(pea.replace("03-01", "04-01") + "milestone A: 5 C-days", one_day).stdout
   expect output.contains("warmth  not measured\n") and output.contains("A around 2026-04-03\n")
 }
+
+test "days are cut at the grower's midnights, and show their gaps" with scenarios {
+  log = """
+    time,temperature
+    2026-03-28 18:00,10C
+    2026-03-29 07:00,34C
+    2026-03-29 13:00,4C
+    2026-03-30 00:00,4C
+    2026-03-31 12:00,4C
+    2026-04-01 00:00,4C
+    """
+  expected = """
+    day         C-days   chill-hours   mol
+    2026-03-28     1.5           0.0     -
+    2026-03-29     6.9          11.2     -
+    2026-03-30       -             -     -
+    2026-03-31     0.0*         12.0*    -
+    * A gap took part of this day.
+    """
+
+  in_london = "zone: Europe/London\n" + pea.replace("03-01", "03-28 18:00")
+  lines =
+    warmth(in_london, log, "plan log --daily").stdout.lines().map(line => Text(line.trim_start()))
+  expect lines.last_items(6).join("\n") == expected
+  expect lines.has("warmth  8.4 C-days above 10C")
+}

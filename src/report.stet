@@ -1,6 +1,7 @@
 // The report that the command prints.
 import printf { replace_control_chars }
 import unicode
+import ./daily { daily_table }
 import ./estimate { Estimate, Shortfall, estimate }
 import ./fraction { Fraction }
 import ./growth { Growth, Source }
@@ -85,7 +86,9 @@ fn planting_report(growth: Growth, recent_days: RecentDays, style: Style) -> Tex
 pub fn report(plan: Plan, readings: Readings, latest: Instant, style: Style) -> Text {
   var text = "Readings through {style.clocks.format("%F %H:%M %Z", Moment.from_ms(latest))}\n"
   for planting in plan.plantings {
-    text.add("\n" + planting_report(Growth(planting, readings, latest), plan.recent_days, style))
+    growth = Growth(planting, readings, latest)
+    text.add("\n" + planting_report(growth, plan.recent_days, style))
+    if style.lists_days { text.add(daily_table(growth, style)) }
   }
 
   text

@@ -5,7 +5,7 @@ import ./fraction { Fraction }
 import ./plan { Need, Unit }
 import ./series { Instant, ms_per_day, ms_per_hour }
 
-pub data Style { clocks: Zone, warmth_unit: Unit }
+pub data Style { clocks: Zone, warmth_unit: Unit, lists_days: Bool }
 
 pub fn Style.unit(self, need: Need) -> Unit {
   match need {
