@@ -20,7 +20,9 @@ fn days_of(span: Span, style: Style) -> List<(time.Date, Span)> {
     }
 
     days.push((date, Span { start, end }))
-    start = end
+
+    // Where the clocks go back across midnight, the next day may have begun before the span did.
+    start = max(start, end)
   }
 
   days

@@ -230,3 +230,10 @@ test "days are cut at the grower's midnights, and show their gaps" with scenario
   expect lines.last_items(6).join("\n") == expected
   expect lines.has("warmth  8.4 C-days above 10C")
 }
+
+test "no day reaches back before the sowing, even if the clocks do" with scenarios {
+  plan_text = "zone: America/St_Johns\n" + pea.replace("2026-03-01", "2006-10-28T23:30-03:30")
+  log = "time,temperature\n2006-10-28 20:00,0C\n2006-10-29 01:00,0C"
+  output = warmth(plan_text, log, "plan log --daily").stdout
+  expect output.contains("1.5 chill-hours") and output.ends_with("1.5     -\n")
+}
