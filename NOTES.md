@@ -15,3 +15,19 @@
 5. Nothing from before I sowed counts toward a planting, and no time counts twice.
 6. A milestone is dated on the day when the last of its quotas was met, never earlier or later.
 7. A reading that can't be understood is refused with its line number, and never guessed at or skipped.
+
+## Other rules
+- A sowing with no time starts when its day does. The report runs to the newest reading of any sensor, and never looks at today's date.
+- The wait from the sowing to a sensor's first reading adds nothing, and nor does the one from its last to the end of the report. Each is a gap if it's longer than the limit.
+- A gap is judged by its whole length, even if the sowing falls inside it.
+- A quota that's met on the stroke of midnight belongs to the day that just ended.
+- A milestone that asks for less of something than an earlier one is refused, since its quota was probably meant to count from that one.
+- Temperatures are kept to 0.00001 °F, which holds four decimals of Celsius exactly, light to 0.01 lux and times to the millisecond. Finer digits of a reading are rounded after conversion, so both scales round alike.
+- Totals are exact until they're printed, to the nearest tenth. What's left of a quota is rounded up.
+- So that the exact arithmetic can't overflow, temperatures run from absolute zero to 1000 °C, light from 0 to 2000 klux, and the gap limit up to 365 days. A number may have 24 decimals, and be up to a trillion.
+- A repeated reading counts once. Two that differ, for the same sensor and time, are refused.
+- Sensor names ignore case. Rows that name none come from the sensor `unnamed`. A plan that names a sensor with no readings, or leaves a choice of sensors open, is refused.
+- A reading at a local time that the clocks skipped is refused. A time that they showed twice means the first of the two that's after the sensor's previous row, and is refused if neither is. So such rows need to be oldest first, or have offsets.
+- Daily means leave out the time that wasn't measured.
+- An estimate's pace is the mean over the last `recent days` × 24 hours, even if some were before the sowing. It runs on from the sensor's last reading, or from the report's end if the sensor has fallen into a gap, or from the sowing if that's later. The slowest quota decides.
+- There's no estimated date if an unmet quota has no recent readings or no recent progress, or would take over 365 days.
