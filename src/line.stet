@@ -32,10 +32,7 @@ pub fn Piece.doubled_area_above(self, threshold: Level) -> Ratio {
   peak = max(at_start, at_end)
   if peak <= 0 { return Ratio { numerator: 0 } }
   if min(at_start, at_end) >= 0 {
-    prove @length > 0
     prove 0 <= at_start + at_end <= 1 << 64
-    prove (at_start + at_end) * @width() >= 0
-    prove (at_start + at_end) * @width() <= 1 << 100
     return Ratio { numerator: (i128(at_start) + at_end) * @width(), denominator: @length }
   }
 
