@@ -19,7 +19,7 @@
 ## Other rules
 - A sowing with no time starts when its day does. The report runs to the newest reading of any sensor, and never looks at today's date.
 - The wait from the sowing to a sensor's first reading adds nothing, and nor does the one from its last to the end of the report. Each is a gap if it's longer than the limit.
-- A gap is judged by its whole length, even if the sowing falls inside it.
+- A gap is judged by its whole length, even if the sowing or a milestone falls inside it.
 - A quota that's met on the stroke of midnight belongs to the day that just ended.
 - A milestone that asks for less of something than an earlier one is refused, since its quota was probably meant to count from that one.
 - Temperatures are kept to 0.00001 °F, which holds four decimals of Celsius exactly, light to 0.01 lux and times to the millisecond. Finer digits of a reading are rounded after conversion, so both scales round alike.

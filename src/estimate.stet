@@ -62,8 +62,11 @@ fn outlook(shortfalls: [Shortfall]) -> Outlook {
 // The milestone has to be one that isn't reached yet.
 pub fn estimate(growth: Growth, milestone: Milestone, recent_days: RecentDays) -> Estimate {
   // An estimate is uncertain exactly when there has been a gap since the sowing.
-  claim result.is_uncertain
-    == any quota in milestone.quotas { growth.source(quota.need).series.has_gap(growth.span) }
+  claim result.is_uncertain == any quota in milestone.quotas {
+    any at in growth.span.start..growth.span.end {
+      growth.source(quota.need).series.is_in_gap(growth.span, at)
+    }
+  }
 
   shortfalls = milestone.quotas.filter_map(quota => shortfall(growth, quota, recent_days))
   Estimate {

@@ -139,6 +139,13 @@ test "a gap in the light only marks the milestones that need light" with scenari
     == ["reached A on 2026-03-02", "reached B on 2026-03-02 (uncertain: after a gap)"]
 }
 
+test "a sensor that has gone silent marks a date, whether or not it comes back" with scenarios {
+  rows = ["01 00:00,34C,500umol", "01 02:00,34C,500umol", "01 12:00,,500umol"]
+  last_row = each("01 14:01,,500umol", "01 14:01,34C,500umol")
+  expect progress("milestone A: 1 C-days, 6 mol", rows + [last_row])
+    == ["reached A on 2026-03-01 (uncertain: after a gap)"]
+}
+
 test "dates are the grower's own" with scenarios {
   rows = ["01 05:00Z,34C,", "01 17:00Z,34C,", "02 05:00Z,34C,"]
   expect progress("milestone A: 23 C-days", rows, "zone: America/New_York")

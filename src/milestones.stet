@@ -31,18 +31,19 @@ pub data Reached { at: Instant, is_uncertain: Bool }
 // needs.
 pub fn follows_gap(growth: Growth, milestone: Milestone, end: Instant) -> Bool {
   claim result == any quota in milestone.quotas {
-    growth.source(quota.need).series.has_gap(Span { start: growth.span.start, end })
+    any at in growth.span.start..end { growth.source(quota.need).series.is_in_gap(growth.span, at) }
   }
 
-  so_far = Span { ..growth.span, end }
-  milestone.quotas.any(quota => not growth.source(quota.need).series.gaps(so_far).is_empty())
+  milestone.quotas.any(quota => growth.source(quota.need).series.has_gap_before(growth.span, end))
 }
 
 pub fn reached(growth: Growth, milestone: Milestone) -> Reached? {
   // A date is uncertain exactly when a gap came before it.
   claim if result is some(found) {
     found.is_uncertain == any quota in milestone.quotas {
-      growth.source(quota.need).series.has_gap(Span { start: growth.span.start, end: found.at })
+      any at in growth.span.start..found.at {
+        growth.source(quota.need).series.is_in_gap(growth.span, at)
+      }
     }
   }
 

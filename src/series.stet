@@ -92,7 +92,8 @@ pub fn Series.settled_until(self, now: Instant) -> Instant {
 // The parts of a span that fall in gaps, in order. Waiting too long for the first reading, or after
 // the last, is a gap too.
 pub fn Series.gaps(self, span: Span) -> List<Span> {
-  claim result.is_empty() == not @has_gap(span)
+  claim every gap in result { gap.start < gap.end }
+  claim every at: Int { any_has(result, at) == @is_in_gap(span, at) }
 
   if @points.is_empty() {
     return if @is_gap(span.start, span.end) { [span] } else { [] }
@@ -100,11 +101,14 @@ pub fn Series.gaps(self, span: Span) -> List<Span> {
 
   var gaps = List<Span>()
   if @gap(span.start, @points[0].at, span) is some(gap) { gaps.push(gap) }
-  spec starts_with_gap = not gaps.is_empty()
   for i in 1..@points.size {
-    invariant gaps.is_empty()
-      == (not starts_with_gap
-        and every k in 1..i { not @misses(@points[k - 1].at, @points[k].at, span) })
+    invariant every gap in gaps { gap.start < gap.end }
+    invariant every at: Int {
+      any_has(gaps, at)
+        == (span.start <= at < span.end
+          and (@misses(span.start, @points[0].at, at)
+            or any k in 1..i { @misses(@points[k - 1].at, @points[k].at, at) }))
+    }
 
     if @gap(@points[i - 1].at, @points[i].at, span) is some(gap) { gaps.push(gap) }
   }
@@ -113,18 +117,34 @@ pub fn Series.gaps(self, span: Span) -> List<Span> {
   gaps
 }
 
+// Returns true if one of the span's gaps began before `at`. Cutting the span short at `at` wouldn't
+// do, since a silence that runs to its end could then look too short to be a gap.
+pub fn Series.has_gap_before(self, span: Span, at: Instant) -> Bool {
+  claim result == any earlier in span.start..at { @is_in_gap(span, earlier) }
+
+  gaps = @gaps(span)
+  prove every gap in gaps { any_has(gaps, gap.start) and @is_in_gap(span, gap.start) }
+  gaps.any(gap => gap.start < at)
+}
+
 fn Series.gap(self, start: Instant, end: Instant, span: Span) -> Span? {
   if @is_gap(start, end) { span.overlap(start, end) } else { none }
 }
 
-// A silence from `start` to `end` is longer than the limit, and some of it is in the span.
-pub spec fn Series.misses(self, start: Int, end: Int, span: Span) -> Bool {
-  end - start > @gap_limit and max(start, span.start) < min(end, span.end)
+spec fn any_has(spans: [Span], at: Int) -> Bool {
+  any span in spans { span.start <= at < span.end }
 }
 
-pub spec fn Series.has_gap(self, span: Span) -> Bool {
-  if @points.size == 0 { return @misses(span.start, span.end, span) }
-  @misses(span.start, @points[0].at, span)
-    or @misses(@points[@points.size - 1].at, span.end, span)
-    or any i in 1..@points.size { @misses(@points[i - 1].at, @points[i].at, span) }
+// A silence from `start` to `end` is longer than the limit, and has the millisecond `at` in it.
+pub spec fn Series.misses(self, start: Int, end: Int, at: Int) -> Bool {
+  end - start > @gap_limit and start <= at < end
+}
+
+// This millisecond of the span is lost to a gap.
+pub spec fn Series.is_in_gap(self, span: Span, at: Int) -> Bool {
+  if at < span.start or at >= span.end { return false }
+  if @points.size == 0 { return @misses(span.start, span.end, at) }
+  @misses(span.start, @points[0].at, at)
+    or @misses(@points[@points.size - 1].at, span.end, at)
+    or any i in 1..@points.size { @misses(@points[i - 1].at, @points[i].at, at) }
 }

@@ -25,6 +25,7 @@ test "a long wait before the first reading or after the last is a gap" {
   expect series.gaps(span(10, 35)).is_empty()
   expect series.gaps(span(9, 36)) == [span(9, 20), span(25, 36)]
   expect series_of([], 10).gaps(span(0, 11)) == [span(0, 11)]
+  expect series_of([], 10).gaps(span(0, 10)).is_empty()
 }
 
 type Small = Int where 0 <= it <= 4
