@@ -27,7 +27,7 @@
 - So that the exact arithmetic can't overflow, temperatures run from absolute zero to 1000 °C, light from 0 to 2000 klux, and the gap limit up to 365 days. A number may have 24 decimals, and be up to a trillion.
 - A repeated reading counts once. Two that differ, for the same sensor and time, are refused.
 - Sensor names ignore case. Rows that name none come from the sensor `unnamed`. A plan that names a sensor with no readings, or leaves a choice of sensors open, is refused.
-- A reading at a local time that the clocks skipped is refused. A time that they showed twice means the first of the two that's after the sensor's previous row, and is refused if neither is. So such rows need to be oldest first, or have offsets.
+- A reading at a local time that the clocks skipped is refused. A time that they showed twice means the first of the two that's after the sensor's previous row, and is refused if neither is. A row of light may share its time with the row of temperature before it, or the other way round, and only rows with a quantity that the file has a column for count as previous. So such rows need to be oldest first, or have offsets.
 - Daily means leave out the time that wasn't measured.
 - An estimate's pace is the mean over the last `recent days` × 24 hours, even if some were before the sowing. It runs on from the sensor's last reading, or from the report's end if the sensor has fallen into a gap, or from the sowing if that's later. The slowest quota decides.
 - There's no estimated date if an unmet quota has no recent readings or no recent progress, or would take over 365 days.

@@ -31,6 +31,8 @@ pub fn Readings.sensors(self, quantity: Quantity) -> List<Text> {
 // `unit` comes from a heading such as "temperature (F)", and is empty if there's none.
 type Column { index: Size, unit: Text }
 
+fn Column.cell(self, cells: [Text]) -> Str { cells[@index].trim() }
+
 type Columns { time: Column, sensor: Column?, quantities: List<(Quantity, Column)> }
 
 fn find_column(headings: [Text], wanted: Str) -> Column? {
@@ -64,17 +66,16 @@ fn find_columns(headings: [Text]) -> Columns {
 }
 
 // When the clocks go back, they show some times twice. Such a time means the first of the two that
-// comes after the sensor's previous row.
-fn parse_time(text: Str, clocks: Zone, previous: Instant?) -> Instant {
+// can be the sensor's next.
+fn parse_time(text: Str, clocks: Zone, can_be_next: fn(Instant) -> Bool) -> Instant {
   parsed =
     zone.parse_iso8601(text) else fail Invalid("'{text}' isn't a time such as 2026-03-01 14:30")
   match parsed.moment_in(clocks) {
     :unique(moment) => moment.ms()
     :skipped(_, _) => fail Invalid("the clocks skipped '{text}'")
     :ambiguous(first, second) => {
-      before = previous else return first.ms()
-      if before < first.ms() { return first.ms() }
-      if before < second.ms() { return second.ms() }
+      if can_be_next(first.ms()) { return first.ms() }
+      if can_be_next(second.ms()) { return second.ms() }
       fail Invalid("the clocks showed '{text}' twice, so it needs an offset such as +01:00")
     }
   }
@@ -117,16 +118,36 @@ fn Collector.add_rows(edit self, file: Str, text: Str, clocks: Zone) {
   }
 }
 
-fn Collector.add_row(edit self, cells: [Text], line: Size, columns: Columns, clocks: Zone) {
-  name = if columns.sensor is some(column) { cells[column.index].trim() } else { "" }
-  sensor = unicode.name_key(if name.is_empty() { unnamed_sensor } else { name })
+// Returns true if a row with these cells, at this time, would come after the sensor's previous row.
+// It may share that row's time, if it gives another quantity.
+fn Collector.can_be_next(self, sensor: Str, cells: [Text], columns: Columns, at: Instant) -> Bool {
+  var last_entries = List<Entry>()
   for (quantity, column) in columns.quantities {
-    cell = cells[column.index].trim()
+    last = @entries.get(Channel { sensor, quantity })?.last() else continue
+    if last.point.at == at and not column.cell(cells).is_empty() { return false }
+    last_entries.push(last)
+  }
+
+  previous = last_entries.max_by(entry => (entry.file, entry.line)) else return true
+  previous.point.at <= at
+}
+
+fn Collector.add_row(edit self, cells: [Text], line: Size, columns: Columns, clocks: Zone) {
+  if columns.quantities.all(((_, column)) => column.cell(cells).is_empty()) { return }
+
+  name = if columns.sensor is some(column) { column.cell(cells) } else { "" }
+  sensor = unicode.name_key(if name.is_empty() { unnamed_sensor } else { name })
+  at = parse_time(
+    columns.time.cell(cells),
+    clocks,
+    time => @can_be_next(sensor, cells, columns, time),
+  )
+  for (quantity, column) in columns.quantities {
+    cell = column.cell(cells)
     if cell.is_empty() { continue }
 
-    edit entries = @entries.get_or_insert(Channel { sensor, quantity }, [])
-    at = parse_time(cells[columns.time.index].trim(), clocks, entries.last()?.point.at)
     point = Point { at, level: parse_level(cell, quantity, column.unit) }
+    edit entries = @entries.get_or_insert(Channel { sensor, quantity }, [])
     entries.push(Entry { point, file: @files.size - 1, line })
   }
 }

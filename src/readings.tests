@@ -13,8 +13,8 @@ fn refusal(texts: [Str]) -> Text {
   "accepted"
 }
 
-fn utc_times(text: Str) -> Text {
-  points = read_files([text]).channels.values()[0].points
+fn utc_times(text: Str, quantity: Quantity = :temperature) -> Text {
+  points = read_files([text]).channels[Channel { sensor: unnamed_sensor, quantity }].points
   points.map(point => zone.format("%H:%M", Moment.from_ms(point.at))).join(" ")
 }
 
@@ -40,6 +40,30 @@ test "a log in local time runs straight through the clocks going back" {
   expect utc_times("time,temperature\n" + rows.join("")) == "23:40 00:10 00:40 01:10 01:40 02:10"
   expect refusal(["time,temperature\n" + rows.reversed().join("")])
     == "1.csv:3: the clocks showed '2026-10-25 01:40' twice, so it needs an offset such as +01:00"
+}
+
+// Each row is "HH:MM,TEMPERATURE,LIGHT", on the night when 01:00 to 02:00 comes twice.
+fn long_night(rows: [Str]) -> Text {
+  "time,temperature,light\n" + rows.map(row => "2026-10-25 {row}\n").join("")
+}
+
+test "a repeated time follows the sensor's previous row, whichever readings that had" {
+  log = long_night(["00:10,1C,1lux", "01:40,1C,", each("01:10,1C,1lux", "01:10,,1lux")])
+  expect utc_times(log, :light) == "23:10 01:10"
+}
+
+test "temperature and light may have their own rows while the clocks go back" {
+  log = each(
+    long_night(["01:10,1C,", "01:10,,1lux", "01:10,1C,", "01:10,,1lux"]),
+    long_night(["01:10,1C,", "01:10,,1lux", "01:10,,1lux", "01:10,1C,"]),
+  )
+  expect utc_times(log, each(Quantity.all)) == "00:10 01:10"
+}
+
+test "a file of light doesn't follow on from a file of temperatures" {
+  warm = "time,temperature\n2026-10-26 00:00,1C"
+  expect read_files([warm, "time,light\n2026-10-25 01:10,1lux"])
+    == read_files([warm, "time,light\n2026-10-25 00:10Z,1lux"])
 }
 
 test "readings that contradict each other are refused" {
