@@ -1,13 +1,20 @@
 // Exact totals. Each crossing brings its own denominator, so a season's total needs big integers.
 // Rounding instead would leave a quota that's met exactly a hair short, and misdate its milestone.
 import big { Integer }
+import ./grains { equal_ratios_have_equal_grains, grains_in_one, grains_in_part }
 import ./line { Ratio }
 
 // A fraction isn't kept in lowest terms, so use `compare` and not `==`.
 pub type Fraction { numerator: Integer, denominator: Integer } where denominator.sign() > 0
 
+pub spec fn Fraction.is_exactly(self, grains: Int) -> Bool {
+  @numerator.value() * grains_in_one() == grains * @denominator.value()
+}
+
 pub fn Fraction.new(numerator: i128, denominator: i128 = 1) -> Fraction {
   require denominator > 0
+
+  claim result.numerator.value() == numerator and result.denominator.value() == denominator
 
   Fraction { numerator: Integer.from_i128(numerator), denominator: Integer.from_i128(denominator) }
 }
@@ -20,6 +27,8 @@ pub fn Fraction.compare(self, other: Fraction) -> Int {
 }
 
 pub fn Fraction.plus(self, other: Fraction) -> Fraction {
+  claim result.is_sum(self, other)
+
   Fraction {
     numerator: @numerator.mul(other.denominator).add(other.numerator.mul(@denominator)),
     denominator: @denominator.mul(other.denominator),
@@ -50,28 +59,69 @@ pub fn Fraction.rounded(self, rounding: Round) -> Integer {
 // Adds up many ratios quickly, by using big integers only once for each different denominator.
 pub type Sum { whole: i128 = 0, numerators_by_denominator: Map<Int, i128> = Map() }
 
-pub fn Sum.new() -> Sum { Sum {} }
+pub spec fn Sum.grains(self) -> Int {
+  @whole * grains_in_one()
+    + @numerators_by_denominator.entry_list().sum(part => part.value * grains_in_part(part.key))
+}
+
+pub fn Sum.new() -> Sum {
+  claim result.grains() == 0
+
+  Sum {}
+}
 
 pub fn Sum.add(edit self, ratio: Ratio) {
+  claim @grains() == (old self).grains() + ratio.grains()
+
   @whole += ratio.numerator / ratio.denominator
   remainder = Int(ratio.numerator % ratio.denominator)
+  prove ratio.grains()
+    == ratio.numerator / ratio.denominator * grains_in_one()
+      + remainder * grains_in_part(ratio.denominator)
   if remainder == 0 { return }
   common = remainder.gcd(ratio.denominator)
+  proof equal_ratios_have_equal_grains(
+    remainder,
+    ratio.denominator,
+    remainder / common,
+    ratio.denominator / common,
+  )
   @numerators_by_denominator.get_or_insert(ratio.denominator / common, 0) += remainder / common
 }
 
 pub fn Sum.total(self) -> Fraction {
+  claim result.is_exactly(@grains())
+
   var terms =
-    @numerators_by_denominator.map((denominator, numerator) => Fraction(numerator, denominator))
-  terms.push(Fraction(@whole))
+    @numerators_by_denominator.map((denominator, numerator) => Ratio { numerator, denominator })
+  terms.push(Ratio { numerator: @whole })
   sum_by_halves(terms)
 }
 
 // Halving keeps most of the additions small, where a running total would make each one large.
-fn sum_by_halves(terms: [Fraction]) -> Fraction {
+fn sum_by_halves(terms: [Ratio]) -> Fraction {
   require not terms.is_empty()
 
-  if terms.size == 1 { return terms[0] }
+  claim result.is_exactly(grains_of(terms))
+
+  if terms.size == 1 { return Fraction(terms[0].numerator, terms[0].denominator) }
   half = terms.size / 2
-  sum_by_halves(terms[..half]).plus(sum_by_halves(terms[half..]))
+  (left, right) = (sum_by_halves(terms[..half]), sum_by_halves(terms[half..]))
+  sum = left.plus(right)
+  proof adding_is_exact(left, grains_of(terms[..half]), right, grains_of(terms[half..]), sum)
+  sum
+}
+
+spec fn grains_of(terms: [Ratio]) -> Int { terms.sum(term => term.grains()) }
+
+proof fn adding_is_exact(a: Fraction, a_grains: Int, b: Fraction, b_grains: Int, sum: Fraction) {
+  require a.is_exactly(a_grains), b.is_exactly(b_grains), sum.is_sum(a, b)
+
+  claim sum.is_exactly(a_grains + b_grains)
+}
+
+spec fn Fraction.is_sum(self, a: Fraction, b: Fraction) -> Bool {
+  @numerator.value()
+      == a.numerator.value() * b.denominator.value() + b.numerator.value() * a.denominator.value()
+    and @denominator.value() == a.denominator.value() * b.denominator.value()
 }

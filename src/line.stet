@@ -1,5 +1,6 @@
 // Measures the straight line between two readings against a threshold. The answers are ratios,
 // since a crossing can fall at any fraction of a millisecond.
+import ./grains { grains_in_one, grains_in_part }
 import ./units { Level }
 
 pub const max_length = 365 * 86_400_000  // A longer line's area might not fit in 128 bits.
@@ -8,6 +9,8 @@ pub const max_length = 365 * 86_400_000  // A longer line's area might not fit i
 pub type Offset = Int where 0 <= it <= max_length
 
 pub data Ratio { numerator: i128, denominator: Int = 1 } where numerator >= 0 and denominator > 0
+
+pub spec fn Ratio.grains(self) -> Int { @numerator * grains_in_part(@denominator) }
 
 // The part between `start` and `end` of a line, which goes from `first` at offset 0 to `last` at
 // offset `length`. A sowing or a midnight cuts a line into such pieces.
