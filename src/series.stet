@@ -1,5 +1,6 @@
 // One sensor's temperatures or light levels, joined by straight lines except across gaps.
 import ./fraction { Fraction, Sum }
+import ./grains { grains_in_one }
 import ./line { Piece, Ratio }
 import ./units { Level }
 
@@ -26,6 +27,8 @@ fn Span.overlap(self, start: Instant, end: Instant) -> Span? {
 pub type Measure = warmth_above(Level) | time_below(Level) | light | time_measured
 
 fn Measure.amount(self, piece: Piece) -> Ratio {
+  claim result.grains() == @grains(piece)
+
   match self {
     :warmth_above(base) => piece.doubled_area_above(base)
     :time_below(threshold) => piece.time_below(threshold)
@@ -73,14 +76,58 @@ fn Series.piece(self, earlier: Point, later: Point, span: Span) -> Piece? {
 }
 
 pub fn Series.total(self, measure: Measure, span: Span) -> Fraction {
+  // A total takes each line's time in the span once, and nothing else, with no rounding.
+  claim result.is_exactly(@exact_total(measure, span.start, span.end))
+
   var sum = Sum()
+  proof times_rise(self)
   first_after_start = @points.partition_point(point => point.at <= span.start)
+  spec first = max(first_after_start, 1)
+  prove every k in 1..first { @line_total(k, measure, span.start, span.end) == 0 }
+  prove range_list(1, first).sum(k => @line_total(k, measure, span.start, span.end)) == 0
   for i in max(first_after_start, 1)..@points.size {
-    if @points[i - 1].at >= span.end { break }
+    invariant sum.grains()
+      == range_list(1, i).sum(k => @line_total(k, measure, span.start, span.end))
+
+    if @points[i - 1].at >= span.end {
+      prove every k in i..@points.size { @line_total(k, measure, span.start, span.end) == 0 }
+      prove range_list(i, @points.size).sum(k => @line_total(k, measure, span.start, span.end)) == 0
+      break
+    }
+
+    spec before = sum.grains()
     if @piece(@points[i - 1], @points[i], span) is some(piece) { sum.add(measure.amount(piece)) }
+    prove sum.grains() == before + @line_total(i, measure, span.start, span.end)
   }
 
+  prove sum.grains() == @exact_total(measure, span.start, span.end)
   sum.total()
+}
+
+// What the total from `start` to `end` should be, in grains.
+pub spec fn Series.exact_total(self, measure: Measure, start: Int, end: Int) -> Int {
+  range_list(1, @points.size).sum(i => @line_total(i, measure, start, end))
+}
+
+// The share of that total that comes from the line that ends at reading `i`.
+spec fn Series.line_total(self, i: Int, measure: Measure, start: Int, end: Int) -> Int {
+  if i < 1 or i >= @points.size { return 0 }
+
+  (a, b) = (@points[i - 1], @points[i])
+  length = b.at - a.at
+  (from, to) = (max(start - a.at, 0), min(end - a.at, length))
+  if length > @gap_limit or from >= to { return 0 }
+  measure.grains(Piece { first: a.level, last: b.level, length, start: from, end: to })
+}
+
+// This is kept apart from `amount`, so that one slip can't change both.
+spec fn Measure.grains(self, piece: Piece) -> Int {
+  match self {
+    :warmth_above(base) => piece.doubled_area_above(base).grains()
+    :time_below(threshold) => piece.time_below(threshold).grains()
+    :light => piece.doubled_area_above(0).grains()
+    :time_measured => (piece.end - piece.start) * grains_in_one()
+  }
 }
 
 // The time up to which the next reading can't change the totals. That's the last reading, unless
@@ -147,4 +194,10 @@ pub spec fn Series.is_in_gap(self, span: Span, at: Int) -> Bool {
   @misses(span.start, @points[0].at, at)
     or @misses(@points[@points.size - 1].at, span.end, at)
     or any i in 1..@points.size { @misses(@points[i - 1].at, @points[i].at, at) }
+}
+
+proof fn times_rise(series: Series) {
+  claim every j in 0..series.points.size {
+    every i in 0..j { series.points[i].at < series.points[j].at }
+  }
 }
