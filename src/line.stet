@@ -1,6 +1,8 @@
 // Measures the straight line between two readings against a threshold. The answers are ratios,
 // since a crossing can fall at any fraction of a millisecond.
-import ./grains { grains_in_one, grains_in_part }
+part proofs/line
+
+import ./grains { equal_ratios_have_equal_grains, grains_in_one, grains_in_part }
 import ./units { Level }
 
 pub const max_length = 365 * 86_400_000  // A longer line's area might not fit in 128 bits.
@@ -45,6 +47,7 @@ pub fn Piece.doubled_area_above(self, threshold: Level) -> Ratio {
 // The milliseconds for which the piece is below the threshold.
 pub fn Piece.time_below(self, threshold: Level) -> Ratio {
   claim never panics
+  claim result.numerator <= @width() * result.denominator
 
   (at_start, at_end) = (@excess(threshold, @start), @excess(threshold, @end))
   trough = min(at_start, at_end)
@@ -133,4 +136,24 @@ pub proof fn one_side_counts_in_full(piece: Piece, threshold: Level) {
     equals(piece.doubled_area_above(threshold), 0, 1)
       and equals(piece.time_below(threshold), width, 1)
   }
+}
+
+// Cutting a piece in two, as a sowing or a midnight does, loses nothing and counts nothing twice.
+pub proof fn halves_add_up(piece: Piece, threshold: Level, cut: Offset) {
+  require piece.start < cut < piece.end
+
+  spec left = Piece { ..piece, end: cut }
+  spec right = Piece { ..piece, start: cut }
+
+  claim piece.time_below(threshold).grains()
+    == left.time_below(threshold).grains() + right.time_below(threshold).grains()
+  claim piece.doubled_area_above(threshold).grains()
+    == left.doubled_area_above(threshold).grains() + right.doubled_area_above(threshold).grains()
+
+  cold_is_a_difference(piece, threshold)
+  cold_is_a_difference(left, threshold)
+  cold_is_a_difference(right, threshold)
+  area_is_a_difference(piece, threshold)
+  area_is_a_difference(left, threshold)
+  area_is_a_difference(right, threshold)
 }

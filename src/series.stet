@@ -1,4 +1,6 @@
 // One sensor's temperatures or light levels, joined by straight lines except across gaps.
+part proofs/series
+
 import ./fraction { Fraction, Sum }
 import ./grains { grains_in_one }
 import ./line { Piece, Ratio }
@@ -106,11 +108,17 @@ pub fn Series.total(self, measure: Measure, span: Span) -> Fraction {
 
 // What the total from `start` to `end` should be, in grains.
 pub spec fn Series.exact_total(self, measure: Measure, start: Int, end: Int) -> Int {
+  claim result >= 0
+  claim if end <= start { result == 0 }
+
   range_list(1, @points.size).sum(i => @line_total(i, measure, start, end))
 }
 
 // The share of that total that comes from the line that ends at reading `i`.
 spec fn Series.line_total(self, i: Int, measure: Measure, start: Int, end: Int) -> Int {
+  claim result >= 0
+  claim if end <= start { result == 0 }
+
   if i < 1 or i >= @points.size { return 0 }
 
   (a, b) = (@points[i - 1], @points[i])
@@ -122,6 +130,9 @@ spec fn Series.line_total(self, i: Int, measure: Measure, start: Int, end: Int) 
 
 // This is kept apart from `amount`, so that one slip can't change both.
 spec fn Measure.grains(self, piece: Piece) -> Int {
+  claim result >= 0
+  claim if self is :time_below(_) { result <= (piece.end - piece.start) * grains_in_one() }
+
   match self {
     :warmth_above(base) => piece.doubled_area_above(base).grains()
     :time_below(threshold) => piece.time_below(threshold).grains()
@@ -196,8 +207,40 @@ pub spec fn Series.is_in_gap(self, span: Span, at: Int) -> Bool {
     or any i in 1..@points.size { @misses(@points[i - 1].at, @points[i].at, at) }
 }
 
-proof fn times_rise(series: Series) {
-  claim every j in 0..series.points.size {
-    every i in 0..j { series.points[i].at < series.points[j].at }
+// No time is lost or counted twice, wherever a span is cut. So a total never falls as time passes.
+pub proof fn totals_add_up(series: Series, measure: Measure, start: Int, cut: Int, end: Int) {
+  require start <= cut <= end
+
+  claim series.exact_total(measure, start, end)
+    == series.exact_total(measure, start, cut) + series.exact_total(measure, cut, end)
+
+  prove every i in 1..series.points.size {
+    series.line_total(i, measure, start, end)
+      == series.line_total(i, measure, start, cut) + series.line_total(i, measure, cut, end)
+  } by {
+    line_totals_add_up(series, i, measure, start, cut, end)
+  }
+}
+
+// A total stands still for the whole of a gap.
+pub proof fn a_gap_adds_nothing(series: Series, measure: Measure, span: Span, at: Int) {
+  require series.is_in_gap(span, at)
+
+  claim series.exact_total(measure, span.start, at + 1)
+    == series.exact_total(measure, span.start, at)
+
+  times_rise(series)
+  totals_add_up(series, measure, span.start, at, at + 1)
+  prove every i in 1..series.points.size { series.line_total(i, measure, at, at + 1) == 0 }
+}
+
+// There are never more hours of chill than hours that have passed.
+pub proof fn chill_fits_in_its_span(series: Series, threshold: Level, start: Int, end: Int) {
+  require start <= end
+
+  claim series.exact_total(:time_below(threshold), start, end) <= (end - start) * grains_in_one()
+
+  if series.points.size > 0 {
+    chill_fits_until(series, threshold, start, end, series.points.size - 1)
   }
 }
