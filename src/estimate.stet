@@ -28,7 +28,7 @@ pub data Estimate { outlook: Outlook, is_uncertain: Bool, shortfalls: List<Short
 // The recent days are whole ones, so that day and night weigh the same whenever the log ends. They
 // may reach back before the sowing, since the pace is the greenhouse's and not the plant's.
 fn shortfall(growth: Growth, quota: Quota, recent_days: RecentDays) -> Shortfall? {
-  amount = quota.amount.minus(growth.total(quota.need, growth.span))
+  amount = quota.amount.minus(growth.total_so_far(quota.need))
   if not amount.is_positive() { return none }
 
   series = growth.source(quota.need).series

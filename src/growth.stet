@@ -7,7 +7,13 @@ import ./series { Instant, Series, Span, ms_per_day }
 pub data Source { channel: Channel, series: read Series }
 
 // `span` runs from the sowing to the newest reading of any sensor.
-pub data Growth { planting: read Planting, span: Span, temperature: Source, light: Source }
+pub type Growth {
+  pub readonly planting: read Planting,
+  pub readonly span: Span,
+  pub readonly temperature: Source,
+  pub readonly light: Source,
+}
+  claim @span.start == @planting.sown
 
 // Nothing is known of a quantity that no sensor reports, so all of its time is one gap.
 const no_readings = Series { points: [], gap_limit: 1 }
@@ -17,7 +23,37 @@ table plan_key(quantity: Quantity) -> Str {
   :light       => "light sensor"
 }
 
+// The planting should take this quantity from this sensor. That's the one that it names, or else
+// its thermometer, or else the only one there is.
+spec fn should_follow(
+  planting: Planting,
+  quantity: Quantity,
+  readings: Readings,
+  sensor: Str,
+) -> Bool {
+  named = if quantity == :light { planting.light_sensor } else { planting.sensor }
+  if named is some(name) { return sensor == name and readings.has(name, quantity) }
+  if planting.sensor is some(name) and readings.has(name, quantity) { return sensor == name }
+  every channel, _ in readings.channels { channel.quantity != quantity or channel.sensor == sensor }
+}
+
+// This has the readings of the sensor that the planting should follow, and no others.
+spec fn Source.is_for(self, planting: Planting, quantity: Quantity, readings: Readings) -> Bool {
+  @channel.quantity == quantity
+    and should_follow(planting, quantity, readings, @channel.sensor)
+    and if readings.channels.get(@channel) is some(series) {
+      @series == series
+    } else {
+      @series.points.size == 0
+    }
+}
+
 fn choose_sensor(planting: Planting, quantity: Quantity, readings: Readings) -> Text {
+  claim if succeeds { should_follow(planting, quantity, readings, result) }
+  claim if fails {
+    every sensor: Text { not should_follow(planting, quantity, readings, sensor) }
+  }
+
   sensors = readings.sensors(quantity)
   named = match quantity {
     :temperature => planting.sensor
@@ -38,11 +74,20 @@ fn choose_sensor(planting: Planting, quantity: Quantity, readings: Readings) -> 
 }
 
 fn find_source(planting: Planting, quantity: Quantity, readings: Readings) -> Source {
+  claim if succeeds { result.is_for(planting, quantity, readings) }
+
   channel = Channel { sensor: choose_sensor(planting, quantity, readings), quantity }
   Source { series: readings.channels.get(channel) else no_readings, channel }
 }
 
 pub fn Growth.new(planting: Planting, readings: Readings, latest: Instant) -> Growth {
+  claim if succeeds {
+    result.planting == planting
+      and result.span.end == latest
+      and result.temperature.is_for(planting, :temperature, readings)
+      and result.light.is_for(planting, :light, readings)
+  }
+
   Growth {
     planting,
     span: Span { start: planting.sown, end: latest },
@@ -52,14 +97,35 @@ pub fn Growth.new(planting: Planting, readings: Readings, latest: Instant) -> Gr
 }
 
 pub fn Growth.source(self, need: Need) -> read Source {
+  claim result == if need == :light { @light } else { @temperature }
+
   match need {
     :warmth | :chill => @temperature
     :light => @light
   }
 }
 
+// What the planting should gain from `start` to `end`, in grains.
+pub spec fn Growth.exact_total(self, need: Need, start: Int, end: Int) -> Int {
+  match need {
+    :warmth => @temperature.series.exact_total(:warmth_above(@planting.base.level), start, end)
+    :chill => @temperature.series.exact_total(:time_below(@planting.chill_below.level), start, end)
+    :light => @light.series.exact_total(:light, start, end)
+  }
+}
+
 pub fn Growth.total(self, need: Need, span: Span) -> Fraction {
+  // Each need is judged by its own sensor and threshold.
+  claim result.is_exactly(@exact_total(need, span.start, span.end))
+
   @source(need).series.total(@planting.measure(need), span)
+}
+
+pub fn Growth.total_so_far(self, need: Need) -> Fraction {
+  // Nothing from before the sowing counts.
+  claim result.is_exactly(@exact_total(need, @planting.sown, @span.end))
+
+  @total(need, @span)
 }
 
 // Time that wasn't measured is left out, so that a gap doesn't pass for a cold, dark spell. Returns

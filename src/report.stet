@@ -17,7 +17,7 @@ fn indented_table(rows: [List<Text>]) -> Text {
 
 fn total_row(growth: Growth, need: Need, style: Style) -> List<Text> {
   mean = growth.daily_mean(need, growth.span) else return [need.name, "not measured"]
-  amount = style.amount(need, growth.total(need, growth.span))
+  amount = style.amount(need, growth.total_so_far(need))
   total = match need {
     :warmth => "{amount} above {growth.planting.base.written}"
     :chill => "{amount} below {growth.planting.chill_below.written}"
