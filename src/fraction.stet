@@ -1,5 +1,7 @@
 // Exact totals. Each crossing brings its own denominator, so a season's total needs big integers.
 // Rounding instead would leave a quota that's met exactly a hair short, and misdate its milestone.
+part proofs/fraction
+
 import big { Integer }
 import ./grains { equal_ratios_have_equal_grains, grains_in_one, grains_in_part }
 import ./line { Ratio }
@@ -11,6 +13,17 @@ pub spec fn Fraction.is_exactly(self, grains: Int) -> Bool {
   @numerator.value() * grains_in_one() == grains * @denominator.value()
 }
 
+// The fewest grains that come to at least this much.
+pub spec fn Fraction.grains(self) -> Int {
+  opaque
+
+  claim (result - 1) * @denominator.value()
+    < @numerator.value() * grains_in_one()
+    <= result * @denominator.value()
+
+  (@numerator.value() * grains_in_one()).ceil_div(@denominator.value())
+}
+
 pub fn Fraction.new(numerator: i128, denominator: i128 = 1) -> Fraction {
   require denominator > 0
 
@@ -19,10 +32,16 @@ pub fn Fraction.new(numerator: i128, denominator: i128 = 1) -> Fraction {
   Fraction { numerator: Integer.from_i128(numerator), denominator: Integer.from_i128(denominator) }
 }
 
-pub fn Fraction.is_positive(self) -> Bool { @numerator.sign() > 0 }
+pub fn Fraction.is_positive(self) -> Bool {
+  claim result == (@grains() > 0)
+
+  @numerator.sign() > 0
+}
 
 // Returns -1, 0 or 1, as this is less than, equal to or greater than `other`.
 pub fn Fraction.compare(self, other: Fraction) -> Int {
+  claim result == if @is_less(other) { -1 } else if other.is_less(self) { 1 } else { 0 }
+
   @numerator.mul(other.denominator).compare(other.numerator.mul(@denominator))
 }
 
@@ -36,6 +55,8 @@ pub fn Fraction.plus(self, other: Fraction) -> Fraction {
 }
 
 pub fn Fraction.minus(self, other: Fraction) -> Fraction {
+  claim result.is_difference(self, other)
+
   @plus(Fraction { ..other, numerator: other.numerator.neg() })
 }
 
@@ -114,14 +135,18 @@ fn sum_by_halves(terms: [Ratio]) -> Fraction {
 
 spec fn grains_of(terms: [Ratio]) -> Int { terms.sum(term => term.grains()) }
 
-proof fn adding_is_exact(a: Fraction, a_grains: Int, b: Fraction, b_grains: Int, sum: Fraction) {
-  require a.is_exactly(a_grains), b.is_exactly(b_grains), sum.is_sum(a, b)
-
-  claim sum.is_exactly(a_grains + b_grains)
-}
-
 spec fn Fraction.is_sum(self, a: Fraction, b: Fraction) -> Bool {
   @numerator.value()
       == a.numerator.value() * b.denominator.value() + b.numerator.value() * a.denominator.value()
+    and @denominator.value() == a.denominator.value() * b.denominator.value()
+}
+
+pub spec fn Fraction.is_less(self, other: Fraction) -> Bool {
+  @numerator.value() * other.denominator.value() < other.numerator.value() * @denominator.value()
+}
+
+pub spec fn Fraction.is_difference(self, a: Fraction, b: Fraction) -> Bool {
+  @numerator.value()
+      == a.numerator.value() * b.denominator.value() - b.numerator.value() * a.denominator.value()
     and @denominator.value() == a.denominator.value() * b.denominator.value()
 }

@@ -1,24 +1,47 @@
 // Finds when a planting reached a milestone, and whether that date can be trusted.
-import ./fraction { Fraction }
+import ./fraction { Fraction, comparing_is_exact, subtracting_is_exact }
 import ./growth { Growth }
-import ./plan { Milestone }
-import ./series { Instant, Measure, Series, Span }
+import ./plan { Milestone, Quota }
+import ./series { Instant, Measure, Series, Span, totals_add_up }
 
 // Returns the millisecond during which the total since the span's start got to `amount`. So a quota
 // that's met on the stroke of midnight belongs to the day that earned it.
 fn time_met(series: Series, measure: Measure, span: Span, amount: Fraction) -> Instant? {
-  if series.total(measure, span).compare(amount) < 0 { return none }
+  require amount.is_positive()
+
+  claim (result is none) == (series.exact_total(measure, span.start, span.end) < amount.grains())
+  claim if result is some(at) {
+    span.start <= at < span.end
+      and series.exact_total(measure, span.start, at)
+        < amount.grains()
+        <= series.exact_total(measure, span.start, at + 1)
+  }
+
+  total = series.total(measure, span)
+  proof comparing_is_exact(total, series.exact_total(measure, span.start, span.end), amount)
+  if total.compare(amount) < 0 { return none }
 
   // Each step totals half of what's left, so the whole search reads the series about once.
   var candidates = span, remaining = amount
   while candidates.length() > 1 {
+    spec earlier = series.exact_total(measure, span.start, candidates.start)
+
+    invariant span.start <= candidates.start < candidates.end <= span.end
+    invariant earlier < amount.grains() <= series.exact_total(measure, span.start, candidates.end)
+    invariant remaining.grains() == amount.grains() - earlier
+
     first_half = Span { ..candidates, end: candidates.start + candidates.length() / 2 }
     gained = series.total(measure, first_half)
+    spec grains = series.exact_total(measure, first_half.start, first_half.end)
+    proof totals_add_up(series, measure, span.start, first_half.start, first_half.end)
+    proof comparing_is_exact(gained, grains, remaining)
     if gained.compare(remaining) >= 0 {
       candidates = first_half
     } else {
       candidates = Span { ..candidates, start: first_half.end }
-      remaining = remaining.minus(gained)
+      rest = remaining.minus(gained)
+      proof subtracting_is_exact(remaining, gained, grains, rest)
+      remaining = rest
     }
   }
 
@@ -37,7 +60,48 @@ pub fn follows_gap(growth: Growth, milestone: Milestone, end: Instant) -> Bool {
   milestone.quotas.any(quota => growth.source(quota.need).series.has_gap_before(growth.span, end))
 }
 
+// The planting has gained all of the milestone's quotas between its sowing and `end`.
+pub spec fn is_met_by(growth: Growth, milestone: Milestone, end: Int) -> Bool {
+  every quota in milestone.quotas { has_gained(growth, quota, end) }
+}
+
+pub spec fn has_gained(growth: Growth, quota: Quota, end: Int) -> Bool {
+  growth.exact_total(quota.need, growth.planting.sown, end) >= quota.amount.grains()
+}
+
+fn time_gained(growth: Growth, quota: Quota) -> Instant? {
+  claim (result is not none) == has_gained(growth, quota, growth.span.end)
+  claim if result is some(at) {
+    growth.planting.sown <= at < growth.span.end
+      and every end: Int { has_gained(growth, quota, end) == (end > at) }
+  }
+
+  series = growth.source(quota.need).series
+  measure = growth.planting.measure(quota.need)
+  at = try time_met(series, measure, growth.span, quota.amount)
+  prove every end: Int { has_gained(growth, quota, end) == (end > at) } by {
+    if end > at {
+      totals_add_up(series, measure, growth.span.start, at + 1, end)
+    } else if end > growth.span.start {
+      totals_add_up(series, measure, growth.span.start, end, at)
+    }
+  }
+
+  at
+}
+
 pub fn reached(growth: Growth, milestone: Milestone) -> Reached? {
+  // A milestone is reached exactly when all of its quotas have been met.
+  claim (result is not none) == is_met_by(growth, milestone, growth.span.end)
+
+  // It's dated to the millisecond during which the last of them was, never earlier or later.
+  claim if result is some(found) {
+    every end: Int { is_met_by(growth, milestone, end) == (end > found.at) }
+  }
+
+  // No date is before the sowing, or after the newest reading.
+  claim if result is some(found) { growth.planting.sown <= found.at < growth.span.end }
+
   // A date is uncertain exactly when a gap came before it.
   claim if result is some(found) {
     found.is_uncertain == any quota in milestone.quotas {
@@ -48,12 +112,14 @@ pub fn reached(growth: Growth, milestone: Milestone) -> Reached? {
   }
 
   var at = growth.span.start
-  for quota in milestone.quotas {
-    series = growth.source(quota.need).series
-    at = max(
-      at,
-      try time_met(series, growth.planting.measure(quota.need), growth.span, quota.amount),
-    )
+  for i, quota in milestone.quotas {
+    invariant growth.planting.sown <= at
+      and (if i == 0 { at == growth.planting.sown } else { at < growth.span.end })
+    invariant i == 0 or every end: Int {
+      (every k in 0..i { has_gained(growth, milestone.quotas[k], end) }) == (end > at)
+    }
+
+    at = max(at, try time_gained(growth, quota))
   }
 
   Reached { at, is_uncertain: follows_gap(growth, milestone, at) }
