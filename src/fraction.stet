@@ -9,9 +9,11 @@ import ./line { Ratio }
 // A fraction isn't kept in lowest terms, so use `compare` and not `==`.
 pub type Fraction { numerator: Integer, denominator: Integer } where denominator.sign() > 0
 
-pub spec fn Fraction.is_exactly(self, grains: Int) -> Bool {
-  @numerator.value() * grains_in_one() == grains * @denominator.value()
+pub spec fn Fraction.equals(self, numerator: Int, denominator: Int) -> Bool {
+  @numerator.value() * denominator == numerator * @denominator.value()
 }
+
+pub spec fn Fraction.is_exactly(self, grains: Int) -> Bool { @equals(grains, grains_in_one()) }
 
 // The fewest grains that come to at least this much.
 pub spec fn Fraction.grains(self) -> Int {

@@ -1,7 +1,7 @@
 // Finds when a planting reached a milestone, and whether that date can be trusted.
 import ./fraction { Fraction, comparing_is_exact, subtracting_is_exact }
 import ./growth { Growth }
-import ./plan { Milestone, Quota }
+import ./plan { Milestone, Quota, are_stages }
 import ./series { Instant, Measure, Series, Span, totals_add_up }
 
 // Returns the millisecond during which the total since the span's start got to `amount`. So a quota
@@ -123,4 +123,13 @@ pub fn reached(growth: Growth, milestone: Milestone) -> Reached? {
   }
 
   Reached { at, is_uncertain: follows_gap(growth, milestone, at) }
+}
+
+// No milestone is met before the one that's listed above it.
+pub proof fn stages_come_in_order(growth: Growth, i: Size, end: Int) {
+  spec milestones = growth.planting.milestones
+
+  require are_stages(milestones), 1 <= i < milestones.size
+
+  claim if is_met_by(growth, milestones[i], end) { is_met_by(growth, milestones[i - 1], end) }
 }

@@ -3,10 +3,10 @@ import time
 import tzdata
 import unicode
 import zone { Zone }
-import ./fraction { Fraction }
+import ./fraction { Fraction, grains_keep_order }
 import ./mistake { Place }
 import ./series { GapLimit, Instant, Measure, ms_per_day, ms_per_hour }
-import ./units { Level, Measurement, Scale }
+import ./units { Level, Measurement, Number, Scale }
 
 // The things that a planting accumulates.
 pub type Need = warmth | chill | light
@@ -20,6 +20,39 @@ pub table Unit    | label: Str    | need: Need | size: Int {
 }
 
 pub data Quota { need: Need, amount: Fraction } where amount.is_positive()
+
+fn Quota.new(number: Number, unit: Unit) -> Quota {
+  claim result.need == unit.need and result.amount.equals(number * unit.size, units.one)
+
+  Quota { need: unit.need, amount: Fraction(number, units.one).times(unit.size) }
+}
+
+// Five C-days are the same quota as nine F-days.
+pub proof fn quotas_agree(celsius: Number, fahrenheit: Number) {
+  require celsius > 0, 9 * celsius == 5 * fahrenheit
+
+  claim if Quota(celsius, :celsius_days) returns a
+      and Quota(fahrenheit, :fahrenheit_days) returns b {
+    a.need == :warmth
+      and b.need == :warmth
+      and not a.amount.is_less(b.amount)
+      and not b.amount.is_less(a.amount)
+  }
+}
+
+// `quotas` asks for at least as much of this quota's need.
+pub spec fn includes(quotas: [Quota], quota: Quota) -> Bool {
+  any own in quotas {
+    own.need == quota.need and own.amount.grains() >= quota.amount.grains()
+  }
+}
+
+// Each milestone asks for all that the one before it does.
+pub spec fn are_stages(milestones: [Milestone]) -> Bool {
+  every i in 1..milestones.size {
+    every quota in milestones[i - 1].quotas { includes(milestones[i].quotas, quota) }
+  }
+}
 
 // Milestones are stages, so `quotas` includes those that carry over from the earlier ones.
 pub data Milestone { name: Text, quotas: List<Quota> } where not quotas.is_empty()
@@ -163,10 +196,14 @@ fn parse_quota(text: Str, place: Place) -> Quota {
   unit = Unit.all.first_where(known => known.label.equals_no_case_ascii(written.unit))
     else fail place.mistake("'{text}' needs C-days, F-days, chill-hours or mol after the number")
   if written.number <= 0 { fail place.mistake("'{text}' isn't more than zero") }
-  Quota { need: unit.need, amount: Fraction(written.number, units.one).times(unit.size) }
+  Quota(written.number, unit)
 }
 
 fn Setting.milestone(self, earlier_quotas: [Quota]) -> Milestone {
+  claim if succeeds {
+    every earlier in earlier_quotas { includes(result.quotas, earlier) }
+  }
+
   (_, some(name)) = @key.cut(' ') else fail @place.mistake("expected 'milestone NAME: QUOTA'")
   var quotas = List<Quota>()
   for text in @value.split(',') {
@@ -178,7 +215,15 @@ fn Setting.milestone(self, earlier_quotas: [Quota]) -> Milestone {
     quotas.push(quota)
   }
 
-  for earlier in earlier_quotas {
+  for i, earlier in earlier_quotas {
+    invariant every k in 0..i { includes(quotas, earlier_quotas[k]) }
+
+    prove every own in quotas {
+      own.amount.is_less(earlier.amount) or own.amount.grains() >= earlier.amount.grains()
+    } by {
+      grains_keep_order(own.amount, earlier.amount)
+    }
+
     if quotas.any(own => own.need == earlier.need and own.amount.compare(earlier.amount) < 0) {
       fail @place.mistake(
         "this needs less {earlier.need.name} than an earlier milestone, but quotas count from sowing"
@@ -192,8 +237,13 @@ fn Setting.milestone(self, earlier_quotas: [Quota]) -> Milestone {
 }
 
 fn Section.planting(self, clocks: Zone) -> Planting {
+  claim if succeeds { are_stages(result.milestones) }
+
   var milestones = List<Milestone>(), quotas_so_far = List<Quota>()
   for setting in @settings {
+    invariant are_stages(milestones)
+    invariant if milestones.last() is some(last) { last.quotas == quotas_so_far }
+
     if setting.kind() != "milestone" { continue }
     milestone = setting.milestone(quotas_so_far)
     quotas_so_far = milestone.quotas
@@ -213,6 +263,10 @@ fn Section.planting(self, clocks: Zone) -> Planting {
 }
 
 pub fn Plan.parse(file: Str, text: Str) -> Plan {
+  claim if succeeds {
+    every planting in result.plantings { are_stages(planting.milestones) }
+  }
+
   sections = parse_sections(file, text)
   top = sections[0]
   if sections.size == 1 { fail top.place.mistake("the plan needs a 'planting' line") }

@@ -88,6 +88,16 @@ pub proof fn scales_agree(celsius: Number, fahrenheit: Number) {
   claim if -273 * one <= celsius <= 1000 * one { temperature_level(celsius, :celsius) is not none }
 }
 
+// A degree of a reading is as large as a degree in the units of warmth.
+pub proof fn degrees_are_even(degrees: Number, warmer: Number, scale: Scale) {
+  require warmer == degrees + one
+
+  claim if temperature_level(degrees, scale) is some(low)
+      and temperature_level(warmer, scale) is some(high) {
+    high - low == scale.levels_per_degree
+  }
+}
+
 pub fn Measurement.temperature(self) -> Level {
   scale = match @unit.trim_prefix("°") {
     "c" => Scale.celsius

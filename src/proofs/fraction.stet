@@ -33,3 +33,15 @@ pub proof fn subtracting_is_exact(amount: Fraction, total: Fraction, grains: Int
     < rest.numerator.value() * grains_in_one()
     <= left * rest.denominator.value()
 }
+
+pub proof fn grains_keep_order(a: Fraction, b: Fraction) {
+  claim a.is_less(b) or a.grains() >= b.grains()
+
+  (a_under, b_under) = (a.denominator.value(), b.denominator.value())
+  if not a.is_less(b) {
+    prove a.numerator.value() * grains_in_one() * b_under
+      >= b.numerator.value() * grains_in_one() * a_under
+    prove a.grains() * a_under * b_under >= a.numerator.value() * grains_in_one() * b_under
+    prove b.numerator.value() * grains_in_one() * a_under > (b.grains() - 1) * a_under * b_under
+  }
+}
