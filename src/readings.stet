@@ -174,11 +174,39 @@ fn Collector.place(self, entry: Entry) -> Place {
   Place { file: @files[entry.file], line: entry.line }
 }
 
+// No entry's reading is missing from `points`, and none is made up.
+spec fn has_just(points: [Point], entries: [Entry]) -> Bool {
+  (every entry in entries { points.has(entry.point) }) and every point in points {
+    any entry in entries { entry.point == point }
+  }
+}
+
+spec fn have_conflict(entries: [Entry]) -> Bool {
+  any a in entries {
+    any b in entries { a.point.at == b.point.at and a.point.level != b.point.level }
+  }
+}
+
 // Exports often overlap, so a reading that's repeated exactly is kept once.
 fn Collector.distinct_points(self, quantity: Quantity, entries: [Entry]) -> List<Point> {
+  claim if succeeds { has_just(result, entries) }
+  claim if succeeds {
+    every i in 1..result.size { result[i - 1].at < result[i].at }
+  }
+
+  claim if fails { have_conflict(entries) }
+
   in_order = entries.sorted_by(entry => entry.point.at)
   var points = List<Point>()
   for i, entry in in_order {
+    invariant every k in 0..i { points.has(in_order[k].point) }
+    invariant every point in points {
+      any given in entries { given.point == point }
+    }
+
+    invariant every k in 1..points.size { points[k - 1].at < points[k].at }
+    invariant if i == 0 { points.is_empty() } else { points.last() == in_order[i - 1].point }
+
     if i == 0 or in_order[i - 1].point.at < entry.point.at {
       points.push(entry.point)
     } else if in_order[i - 1].point != entry.point {
@@ -193,6 +221,23 @@ fn Collector.distinct_points(self, quantity: Quantity, entries: [Entry]) -> List
 }
 
 pub fn Collector.readings(self, gap_limit: GapLimit) -> Readings {
+  // Each sensor's series has just its own readings, and the grower's gap limit.
+  claim if succeeds {
+    every channel, entries in @entries {
+      result.channels.get(channel) is some(series)
+        and series.gap_limit == gap_limit
+        and has_just(series.points, entries)
+    }
+  }
+
+  claim if succeeds {
+    every channel, _ in result.channels { @entries.has(channel) }
+  }
+
+  claim if fails {
+    any _, entries in @entries { have_conflict(entries) }
+  }
+
   var channels = Map<Channel, Series>()
   for channel, entries in @entries {
     channels[channel] = Series { points: @distinct_points(channel.quantity, entries), gap_limit }
