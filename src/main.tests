@@ -244,3 +244,11 @@ test "no day reaches back before the sowing, even if the clocks do" with scenari
   output = warmth(plan_text, log, "plan log --daily").stdout
   expect output.contains("1.5 chill-hours") and output.ends_with("1.5     -\n")
 }
+
+test "a day is listed even if the clocks then go back to the day before" with scenarios {
+  plan_text = "zone: America/St_Johns\n" + pea.replace("2026-03-01", "2006-10-29")
+  log = "time,temperature\n2006-10-28 20:00,0C\n2006-10-28 23:30-03:30,0C"
+  output = warmth(plan_text, log, "plan log --daily").stdout
+  expect output.contains("0.5 chill-hours")
+  expect output.ends_with("2006-10-29     0.0           0.5     -\n")
+}
