@@ -1,7 +1,7 @@
 // Estimates when a milestone will be reached, if the greenhouse keeps the pace of its recent days.
-import ./fraction { Fraction }
+import ./fraction { Fraction, subtracting_is_exact }
 import ./growth { Growth }
-import ./milestones { follows_gap }
+import ./milestones { follows_gap, has_gained, is_met_by }
 import ./plan { Milestone, Need, Quota, RecentDays }
 import ./series { Instant, Span, ms_per_day }
 
@@ -13,7 +13,7 @@ pub data Shortfall {
   daily_pace: Fraction?,
   time_measured: Fraction,
   resumes: Instant,
-}
+} where amount.is_positive()
 
 pub table NoDate | reason: Str {
   no_readings    | "no estimate without recent readings"
@@ -28,7 +28,18 @@ pub data Estimate { outlook: Outlook, is_uncertain: Bool, shortfalls: List<Short
 // The recent days are whole ones, so that day and night weigh the same whenever the log ends. They
 // may reach back before the sowing, since the pace is the greenhouse's and not the plant's.
 fn shortfall(growth: Growth, quota: Quota, recent_days: RecentDays) -> Shortfall? {
-  amount = quota.amount.minus(growth.total_so_far(quota.need))
+  spec gained = growth.exact_total(quota.need, growth.planting.sown, growth.span.end)
+
+  claim (result is none) == has_gained(growth, quota, growth.span.end)
+  claim if result is some(missing) {
+    missing.need == quota.need
+      and missing.amount.grains() == quota.amount.grains() - gained
+      and missing.resumes >= growth.planting.sown
+  }
+
+  total = growth.total_so_far(quota.need)
+  amount = quota.amount.minus(total)
+  proof subtracting_is_exact(quota.amount, total, gained, amount)
   if not amount.is_positive() { return none }
 
   series = growth.source(quota.need).series
@@ -45,6 +56,8 @@ fn shortfall(growth: Growth, quota: Quota, recent_days: RecentDays) -> Shortfall
 
 // Returns the millisecond during which the quota would be met, as for a milestone that's reached.
 fn Shortfall.time_met(self) -> Instant {
+  claim if succeeds { result >= @resumes }
+
   pace = @daily_pace else fail NoDate.no_readings
   if not pace.is_positive() { fail NoDate.stalled }
 
@@ -55,12 +68,18 @@ fn Shortfall.time_met(self) -> Instant {
 }
 
 fn outlook(shortfalls: [Shortfall]) -> Outlook {
+  proved require not shortfalls.is_empty()
+
   times = shortfalls.map(missing => missing.time_met()) catch why { return :undated(why) }
   :expected(times.max() else panic("a milestone that isn't reached is short of something"))
 }
 
-// The milestone has to be one that isn't reached yet.
 pub fn estimate(growth: Growth, milestone: Milestone, recent_days: RecentDays) -> Estimate {
+  proved require not is_met_by(growth, milestone, growth.span.end)
+
+  // Nothing is expected before it's sown.
+  claim if result.outlook is :expected(at) { at >= growth.planting.sown }
+
   // An estimate is uncertain exactly when there has been a gap since the sowing.
   claim result.is_uncertain == any quota in milestone.quotas {
     any at in growth.span.start..growth.span.end {
