@@ -1,5 +1,7 @@
 // These tests run the real main on a simulated machine.
+import random { Rng }
 import server/scenarios { CommandResult, run_command, start_command }
+import ./greenhouse { Greenhouse }
 
 fn warmth(plan_text: Str, log: [u8], arguments: Str = "plan log") -> CommandResult {
   var outcome = CommandResult {}
@@ -251,4 +253,41 @@ test "a day is listed even if the clocks then go back to the day before" with sc
   output = warmth(plan_text, log, "plan log --daily").stdout
   expect output.contains("0.5 chill-hours")
   expect output.ends_with("2006-10-29     0.0           0.5     -\n")
+}
+
+// Writes the greenhouse down in some way, and returns the lines about its plantings. A threshold is
+// printed as it was written, so it's checked against the plan and left out.
+fn report_on(house: Greenhouse, options: Str, edit rng: Rng) -> List<Text> {
+  plan_text = house.write_plan(edit rng)
+  (first, second) = house.write_logs(edit rng)
+  var outcome = CommandResult {}
+  scenarios.run(
+    main,
+    autostart: false,
+    files: [("plan", plan_text), ("a", first), ("b", second)],
+    () => { outcome = run_command("plan a b --daily {options}") },
+  )
+  expect outcome.stderr == "" and outcome.exit_code == 0
+
+  var lines = List<Text>(), planting = 0
+  for line in outcome.stdout.lines()[1..] {
+    var words = line.words().list()
+    if words is ["Crop", ..] { planting += 1 }
+    if words is ["warmth" | "chill", _, _, side, threshold, ..] {
+      key = if side == "above" { "base" } else { "chill below" }
+      expect plan_text.split_text("planting:").list()[planting].contains("{key}: {threshold}\n")
+      words.remove(4)
+    }
+
+    if not words.is_empty() { lines.push(words.join(" ")) }
+  }
+
+  lines
+}
+
+test "no scale, unit, offset, order or split into files changes the report" (seed: u64)
+    with scenarios {
+  var rng = random.new(seed)
+  house = Greenhouse.draw(edit rng)
+  expect report_on(house, "", edit rng) == report_on(house, "", edit rng)
 }
