@@ -4,13 +4,14 @@
 import random { Rng }
 import time
 
-// The clocks move by `shift` hours at hour `change`. Havana's skip a midnight.
-pub table Town | zone: Str          | first_midnight: Str         | change: Int | shift: Int {
-  reykjavik    | "UTC"              | "2026-02-27T00:00:00Z"      | 0           | 0
-  london       | "Europe/London"    | "2026-10-24T00:00:00+01:00" | 26          | -1
-  new_york     | "America/New_York" | "2026-03-07T00:00:00-05:00" | 26          | 1
-  havana       | "America/Havana"   | "2026-03-07T00:00:00-05:00" | 24          | 1
-  kolkata      | "Asia/Kolkata"     | "2026-12-30T00:00:00+05:30" | 0           | 0
+// The clocks move by `shift` hours at hour `change`, and move back at hour `undone`. Havana's skip
+// a midnight.
+pub table Town | zone: Str          | first_midnight: Str         | change: Int | undone: Int | shift: Int {
+  reykjavik    | "UTC"              | "2026-02-27T00:00:00Z"      | 0           | 0           | 0
+  london       | "Europe/London"    | "2026-10-24T00:00:00+01:00" | 26          | 3722        | -1
+  new_york     | "America/New_York" | "2026-03-07T00:00:00-05:00" | 26          | 5737        | 1
+  havana       | "America/Havana"   | "2026-03-07T00:00:00-05:00" | 24          | 5736        | 1
+  kolkata      | "Asia/Kolkata"     | "2026-12-30T00:00:00+05:30" | 0           | 0           | 0
 }
 
 fn Town.moment(self, hour: Int) -> Moment {
@@ -20,7 +21,7 @@ fn Town.moment(self, hour: Int) -> Moment {
 // What the town's clocks show, as in "2026-03-01 14:00". This doesn't use the program's time zones.
 pub fn Town.clock(self, hour: Int) -> Text {
   midnight = time.parse("{@first_midnight[..19]}Z") else panic("that's a time")
-  shown = "{midnight + 1h * (if hour < @change { hour } else { hour + @shift })}"
+  shown = "{midnight + 1h * (if @change <= hour < @undone { hour + @shift } else { hour })}"
   "{shown[..10]} {shown[11..16]}"
 }
 

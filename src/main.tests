@@ -2,6 +2,7 @@
 import random { Rng }
 import server/scenarios { CommandResult, run_command, start_command }
 import ./greenhouse { Greenhouse }
+import ./model { expected_report }
 
 fn warmth(plan_text: Str, log: [u8], arguments: Str = "plan log") -> CommandResult {
   var outcome = CommandResult {}
@@ -290,4 +291,11 @@ test "no scale, unit, offset, order or split into files changes the report" (see
   var rng = random.new(seed)
   house = Greenhouse.draw(edit rng)
   expect report_on(house, "", edit rng) == report_on(house, "", edit rng)
+}
+
+test "the whole report agrees with a slow model" (seed: u64, in_fahrenheit: Bool) with scenarios {
+  var rng = random.new(seed)
+  house = Greenhouse.draw(edit rng)
+  expect report_on(house, if in_fahrenheit { "-f" } else { "" }, edit rng)
+    == expected_report(house, in_fahrenheit)
 }

@@ -1,0 +1,215 @@
+// A slow model of the report, written from SPEC.md and NOTES.md. It shares no code with the
+// program. Readings differ by at most 4 notches, so every crossing is at a twelfth of an hour. The
+// model walks through those steps, and so never has to split one.
+import ./greenhouse { Crop, Greenhouse, Kind, Reading, Target }
+
+const per_hour = 12
+const per_day = 24 * per_hour
+const per_notch = 288                      // This makes the level in the middle of any step whole.
+const per_unit = per_notch * per_day * 10  // Amounts count this many to a C-day, chill-hour or mol.
+
+type Step = measured(Int) | waiting | gap
+
+fn gain(crop: Crop, kind: Kind, level: Int) -> Int {
+  match kind {
+    :warmth => max(level - per_notch * crop.base, 0) * 5 * per_unit / (per_notch * per_day)
+    :chill => if level < per_notch * crop.chill_below { per_unit / per_hour } else { 0 }
+    :light => level * 250 * 3600 * per_unit / (1_000_000 * per_notch * per_hour)
+  }
+}
+
+fn gained(steps: [Step]) -> Int {
+  steps.sum(step => if step is :measured(n) { n } else { 0 })
+}
+
+fn measured(steps: [Step]) -> Int { steps.count(step => step is :measured(_)) }
+
+fn tenths_text(tenths: Int) -> Text { "{tenths / 10}.{tenths % 10}" }
+fn rounded(over: Int, under: Int) -> Text { tenths_text((20 * over + under) / (2 * under)) }
+
+// One kind's steps, from hour 0 to the newest reading of any sensor.
+type Track { sensor: Text, readings: List<Reading>, steps: List<Step> }
+
+fn Track.new(house: Greenhouse, crop: Crop, kind: Kind, latest: Int) -> Track {
+  sensor = if kind == :light { crop.light_meter } else { crop.thermometer }
+  logger = house.loggers[Int(sensor)]
+  readings = if kind == :light { logger.lights } else { logger.temperatures }
+  steps = List.filled_by(latest * per_hour, step => {
+    before = readings.last_where(reading => reading.hour * per_hour <= step)
+    after = readings.first_where(reading => reading.hour * per_hour > step)
+    wait = (after?.hour else latest) - (before?.hour else crop.sown)
+    if wait > house.gap_limit { return Step.gap }
+
+    (some(a), some(b)) = (before, after) else return Step.waiting
+    half_steps = 2 * (step - a.hour * per_hour) + 1
+    rise = per_notch * (b.notch - a.notch) * half_steps / (2 * wait * per_hour)
+    Step.measured(gain(crop, kind, per_notch * a.notch + rise))
+  })
+
+  Track { sensor: sensor.name, readings, steps }
+}
+
+// The steps from `start` to `end` count. There's a track for each Kind.
+type Model {
+  house: Greenhouse,
+  crop: Crop,
+  start: Int,
+  end: Int,
+  tracks: List<Track>,
+  in_fahrenheit: Bool,
+}
+
+fn Model.steps(self, kind: Kind, from: Int, to: Int) -> [Step] {
+  @tracks[Int(kind)].steps[from..to]
+}
+
+fn Model.label(self, kind: Kind) -> Str {
+  [if @in_fahrenheit { "F-days" } else { "C-days" }, "chill-hours", "mol"][Int(kind)]
+}
+
+fn Model.unit(self, kind: Kind) -> Int {
+  if kind == :warmth and @in_fahrenheit { per_unit * 5 / 9 } else { per_unit }
+}
+
+fn Model.total_line(self, kind: Kind) -> Text {
+  steps = @steps(kind, @start, @end)
+  if measured(steps) == 0 { return "{kind.name} not measured" }
+
+  detail = match kind {
+    :warmth => " above"
+    :chill => " below"
+    :light => ", {rounded(gained(steps) * per_day, measured(steps) * per_unit)} a day"
+  }
+
+  amount = rounded(gained(steps), @unit(kind))
+  "{kind.name} {amount} {@label(kind)}{detail} ({@tracks[Int(kind)].sensor})"
+}
+
+fn Model.gap_lines(self, kind: Kind, name: Str) -> List<Text> {
+  track = @tracks[Int(kind)]
+  var starts = List<Int>(), lost = 0
+  for hour in @start / per_hour..@end / per_hour {
+    if track.steps[hour * per_hour] != :gap { continue }
+    lost += 1
+    if hour == @crop.sown or track.readings.any(reading => reading.hour == hour) {
+      starts.push(hour)
+    }
+  }
+
+  first = starts.first() else return []
+  ["gaps {starts.size} in {name}, {lost}.0 hours in all, starting {@house.town.clock(first)}"]
+}
+
+fn Model.missing(self, target: Target, until: Int) -> Int {
+  target.tenths * per_unit / 10 - gained(@steps(target.kind, @start, until))
+}
+
+fn Model.date(self, step: Int) -> Text { @house.town.date(step / per_hour) }
+
+fn Model.mark(self, targets: [Target], until: Int) -> Str {
+  is_uncertain = targets.any(target => @steps(target.kind, @start, until).has(:gap))
+  if is_uncertain { " (uncertain: after a gap)" } else { "" }
+}
+
+fn Model.step_met(self, target: Target) -> Int? {
+  var left = @missing(target, @start)
+  for step in @start..@end {
+    left -= gained(@steps(target.kind, step, step + 1))
+    if left <= 0 { return step }
+  }
+
+  none
+}
+
+fn Model.estimate_lines(self, name: Str, targets: [Target]) -> List<Text> {
+  var lines = List<Text>(), reasons = List<Text>(), expected = 0
+  for target in targets {
+    (kind, missing) = (target.kind, @missing(target, @end))
+    if missing <= 0 { continue }
+
+    readings = @tracks[Int(kind)].readings
+    last = readings[readings.size - 1].hour * per_hour
+    settled = if @end - last > @house.gap_limit * per_hour { @end } else { last }
+    recent = @steps(kind, max(settled - @house.recent_days * per_day, 0), settled)
+    to_go = "{tenths_text((10 * missing).ceil_div(@unit(kind)))} {@label(kind)} to go"
+    if measured(recent) == 0 {
+      lines.push(to_go)
+      reasons.push("no estimate without recent readings")
+      continue
+    }
+
+    pace = rounded(gained(recent) * per_day, measured(recent) * @unit(kind))
+    lines.push("{to_go}, at {pace} a day over {rounded(measured(recent), per_hour)} recent hours")
+    if gained(recent) == 0 {
+      reasons.push("no estimate without recent progress")
+      continue
+    }
+
+    wait = (missing * measured(recent)).ceil_div(gained(recent))
+    if wait > 365 * per_day { reasons.push("over a year away at the recent pace") }
+    expected = max(expected, max(settled, @crop.sown * per_hour) + wait - 1)
+  }
+
+  if reasons.first() is some(reason) { return ["next {name}: {reason}"] + lines }
+  ["next {name} around {@date(expected)}{@mark(targets, @end)}"] + lines
+}
+
+fn Model.milestone_lines(self) -> List<Text> {
+  var lines = List<Text>(), targets = List<Target>()
+  for stage, own in @crop.stages {
+    targets = own + targets.filter(earlier => own.all(target => target.kind != earlier.kind))
+    met = targets.filter_map(target => @step_met(target))
+    if met.size < targets.size { return lines + @estimate_lines("M{stage}", targets) }
+
+    step = met.max() else panic("a stage has a target")
+    lines.push("reached M{stage} on {@date(step)}{@mark(targets, step + 1)}")
+  }
+
+  lines
+}
+
+fn Model.daily_lines(self) -> List<Text> {
+  var hours_by_date = Map<Text, Int>()
+  for hour in @start / per_hour..@end / per_hour { hours_by_date.increment(@house.town.date(hour)) }
+  if hours_by_date.is_empty() { return [] }
+
+  var lines: List<Text> = ["day {@label(:warmth)} chill-hours mol"], from = @start
+  for date, hours in hours_by_date {
+    cells = Kind.all.map(kind => {
+      steps = @steps(kind, from, from + hours * per_hour)
+      if measured(steps) == 0 { return Text("-") }
+      rounded(gained(steps), @unit(kind)) + if steps.has(:gap) { "*" } else { "" }
+    })
+
+    lines.push("{date} {cells.join(" ")}")
+    from += hours * per_hour
+  }
+
+  if lines.any(line => line.has('*')) { lines.push("* A gap took part of this day.") }
+  lines
+}
+
+// The lines about the plantings with --daily, with single spaces and without the thresholds.
+pub fn expected_report(house: Greenhouse, in_fahrenheit: Bool) -> List<Text> {
+  readings = house.loggers.flat_map(logger => logger.temperatures + logger.lights)
+  latest = readings.map(reading => reading.hour).max() else panic("there are readings")
+
+  var lines = List<Text>()
+  for number, crop in house.crops {
+    model = Model {
+      house,
+      crop,
+      start: min(crop.sown, latest) * per_hour,
+      end: latest * per_hour,
+      tracks: Kind.all.map(kind => Track(house, crop, kind, latest)),
+      in_fahrenheit,
+    }
+
+    lines.push("Crop {number}, sown {house.town.date(crop.sown)}")
+    lines += Kind.all.map(kind => model.total_line(kind))
+    lines += model.gap_lines(:warmth, "temperature") + model.gap_lines(:light, "light")
+    lines += model.milestone_lines() + model.daily_lines()
+  }
+
+  lines
+}
