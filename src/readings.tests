@@ -60,6 +60,13 @@ test "temperature and light may have their own rows while the clocks go back" {
   expect utc_times(log, each(Quantity.all)) == "00:10 01:10"
 }
 
+test "a log that's split into files runs straight through the clocks going back" {
+  rows = ["00:10,1C,1lux", "00:40,1C,1lux", "01:40,1C,", "01:10,1C,"]
+  split = each(0..=rows.size)
+  expect read_files([long_night(rows[..split]), long_night(rows[split..])])
+    == read_files([long_night(rows)])
+}
+
 test "a file of light doesn't follow on from a file of temperatures" {
   warm = "time,temperature\n2026-10-26 00:00,1C"
   expect read_files([warm, "time,light\n2026-10-25 01:10,1lux"])
@@ -92,4 +99,46 @@ test "a bad row is refused with its line" {
     == "1.csv:2: '2026-02-30 08:00' isn't a time such as 2026-03-01 14:30"
   expect row_refusal("2026-03-29 01:30,20C,") == "1.csv:2: the clocks skipped '2026-03-29 01:30'"
   expect row_refusal("2026-03-01 08:00,20,5C,").starts_with("1.csv:2: ")
+}
+
+// Rows that are read, or that have no reading. The last takes two lines.
+const good_rows: List<Text> = [
+  "2026-03-01 08:00,5,0,",
+  "",
+  ",,,",
+  "no time,,,the battery was changed",
+  "2026-03-01 09:00,6,,\"opened\nthe vent\"",
+]
+
+test "a row that can't be understood is refused with its own line, wherever it is" {
+  value = each("NaN", "error", "-", "?", "1e3", "5 5", "5K", "5..0", `"5,5"`, "9999999")
+  bad = each(
+    "2026-03-01 10:00,{value},0,",
+    "2026-03-01 10:00,5,{value},",
+    "{value},5,,",
+    ",,0,",
+    "2026-03-01 10:00,5",
+    "2026-03-01 10:00,5,0,,",
+  )
+  position = each(0..=good_rows.size)
+  above =
+    "time,temperature (C),light (lux),note\n" + good_rows[..position].map(row => "{row}\n").join("")
+  below = good_rows[position..].join("\n")
+  line_end = each("\n", "\r\n")
+
+  expect refusal([(above + below).replace("\n", line_end)]) == "accepted"
+  expect refusal(["time,light", "{above}{bad}\n{below}".replace("\n", line_end)])
+    .starts_with("2.csv:{above.count("\n") + 1}: ")
+}
+
+test "whatever is in a cell, it's either kept or refused" (cell: Text, quantity: Quantity) {
+  unit = if quantity == :light { "lux" } else { "C" }
+  log = "time,{quantity.name} ({unit})\n2026-03-01 08:00,\"{cell.replace("\"", "\"\"")}\""
+  readings = read_files([log]) catch e {
+    expect e.place.line == 2
+    return
+  }
+
+  expect readings.channels.values().sum(series => series.points.size)
+    == if cell.is_blank() { 0 } else { 1 }
 }
