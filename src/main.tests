@@ -114,6 +114,19 @@ test "a quota that's met at midnight belongs to the day that earned it" with sce
     == ["reached A on 2026-03-01", "reached B on 2026-03-02"]
 }
 
+test "a day's chill and light meet their quotas exactly, and not a hair more" with scenarios {
+  rows = [
+    "01 00:00,0C,500umol",
+    "01 12:00,0C,500umol",
+    "02 00:00,0C,500umol",
+    "02 12:00,0C,500umol",
+  ]
+  (number, unit) = each(("24.0", "chill-hours"), ("43.2", "mol"))
+  hair = "0".repeat(22) + "1"
+  expect progress("milestone A: {number} {unit}\nmilestone B: {number}{hair} {unit}", rows)
+    == ["reached A on 2026-03-01", "reached B on 2026-03-02"]
+}
+
 test "a seventh and six sevenths of an hour meet a quota of one" with scenarios {
   rows = ["01 00:00,4C,", "01 01:00,11C,", "01 02:00,6C,", "01 03:00,-1C,"]
   expect progress("milestone A: 1 chill-hours", rows) == ["reached A on 2026-03-01"]
@@ -153,6 +166,17 @@ test "dates are the grower's own" with scenarios {
   rows = ["01 05:00Z,34C,", "01 17:00Z,34C,", "02 05:00Z,34C,"]
   expect progress("milestone A: 23 C-days", rows, "zone: America/New_York")
     == ["reached A on 2026-03-01"]
+}
+
+test "the report's end is in the grower's time" with scenarios {
+  expect warmth("zone: America/New_York\n" + pea, "time,temperature\n2026-03-02 01:00Z,5C").stdout
+    .starts_with("Readings through 2026-03-01 20:00 EST\n")
+}
+
+test "hours are printed to the nearest tenth" with scenarios {
+  (minutes, hours) = each(("02", "12.0"), ("03", "12.1"))
+  expect warmth(pea, "time,temperature\n2026-03-01 12:{minutes},5C").stdout
+    .contains("{hours} hours in all")
 }
 
 const warm_day: List<Text> = [
@@ -208,6 +232,12 @@ test "an estimate that can't be made says why" with scenarios {
     == ["next A: no estimate without recent readings", "20.0 C-days to go"]
   expect progress("milestone A: 5 mol", ["01 00:00,20C,", "01 12:00,20C,"])
     == ["next A: no estimate without recent readings", "5.0 mol to go"]
+}
+
+test "an estimate may be 365 days away, and no more" with scenarios {
+  expect after_warm_day("milestone A: 3660 C-days")[0] == "next A around 2027-03-01"
+  expect after_warm_day("milestone A: 3660.0000001 C-days")[0]
+    == "next A: over a year away at the recent pace"
 }
 
 test "a sowing that's still to come is estimated from its own date" with scenarios {

@@ -28,6 +28,11 @@ test "a logger's float noise is rounded away" {
   expect temperature("21.11111111111111C") == temperature("70F")
 }
 
+test "finer digits go to the nearest level" {
+  expect temperature("50.0000049999F") == temperature("50F")
+  expect temperature("50.000005F") == temperature("50.00001F")
+}
+
 test "a written unit wins over the default" {
   expect Measurement.parse("50", "F").temperature() == temperature("10C")
   expect Measurement.parse("10C", "F").temperature() == temperature("10C")
