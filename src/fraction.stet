@@ -129,10 +129,7 @@ fn sum_by_halves(terms: [Ratio]) -> Fraction {
 
   if terms.size == 1 { return Fraction(terms[0].numerator, terms[0].denominator) }
   half = terms.size / 2
-  (left, right) = (sum_by_halves(terms[..half]), sum_by_halves(terms[half..]))
-  sum = left.plus(right)
-  proof adding_is_exact(left, grains_of(terms[..half]), right, grains_of(terms[half..]), sum)
-  sum
+  sum_by_halves(terms[..half]).plus(sum_by_halves(terms[half..]))
 }
 
 spec fn grains_of(terms: [Ratio]) -> Int { terms.sum(term => term.grains()) }

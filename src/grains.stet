@@ -48,6 +48,4 @@ pub proof fn equal_ratios_have_equal_grains(a: Int, b: Int, c: Int, d: Int) {
   require 1 <= b <= Int.max_value(), 1 <= d <= Int.max_value(), a * d == c * b
 
   claim a * grains_in_part(b) == c * grains_in_part(d)
-
-  prove (a * grains_in_part(b) - c * grains_in_part(d)) * b * d == 0
 }

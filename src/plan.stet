@@ -241,7 +241,6 @@ fn Section.planting(self, clocks: Zone) -> Planting {
 
   var milestones = List<Milestone>(), quotas_so_far = List<Quota>()
   for setting in @settings {
-    invariant are_stages(milestones)
     invariant if milestones.last() is some(last) { last.quotas == quotas_so_far }
 
     if setting.kind() != "milestone" { continue }

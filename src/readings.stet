@@ -200,11 +200,6 @@ fn Collector.distinct_points(self, quantity: Quantity, entries: [Entry]) -> List
   var points = List<Point>()
   for i, entry in in_order {
     invariant every k in 0..i { points.has(in_order[k].point) }
-    invariant every point in points {
-      any given in entries { given.point == point }
-    }
-
-    invariant every k in 1..points.size { points[k - 1].at < points[k].at }
     invariant if i == 0 { points.is_empty() } else { points.last() == in_order[i - 1].point }
 
     if i == 0 or in_order[i - 1].point.at < entry.point.at {

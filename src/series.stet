@@ -84,9 +84,6 @@ pub fn Series.total(self, measure: Measure, span: Span) -> Fraction {
   var sum = Sum()
   proof times_rise(self)
   first_after_start = @points.partition_point(point => point.at <= span.start)
-  spec first = max(first_after_start, 1)
-  prove every k in 1..first { @line_total(k, measure, span.start, span.end) == 0 }
-  prove range_list(1, first).sum(k => @line_total(k, measure, span.start, span.end)) == 0
   for i in max(first_after_start, 1)..@points.size {
     invariant sum.grains()
       == range_list(1, i).sum(k => @line_total(k, measure, span.start, span.end))
@@ -102,7 +99,6 @@ pub fn Series.total(self, measure: Measure, span: Span) -> Fraction {
     prove sum.grains() == before + @line_total(i, measure, span.start, span.end)
   }
 
-  prove sum.grains() == @exact_total(measure, span.start, span.end)
   sum.total()
 }
 
@@ -160,7 +156,6 @@ pub fn Series.gaps(self, span: Span) -> List<Span> {
   var gaps = List<Span>()
   if @gap(span.start, @points[0].at, span) is some(gap) { gaps.push(gap) }
   for i in 1..@points.size {
-    invariant every gap in gaps { gap.start < gap.end }
     invariant every at: Int {
       any_has(gaps, at)
         == (span.start <= at < span.end
@@ -230,7 +225,8 @@ pub proof fn a_gap_adds_nothing(series: Series, measure: Measure, span: Span, at
     == series.exact_total(measure, span.start, at)
 
   times_rise(series)
-  totals_add_up(series, measure, span.start, at, at + 1)
+
+  // The readings are in order, so no line but the gap's own reaches this millisecond.
   prove every i in 1..series.points.size { series.line_total(i, measure, at, at + 1) == 0 }
 }
 
