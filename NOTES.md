@@ -6,6 +6,7 @@
 - **Is a temperature exactly at the chill threshold cold?** Taken as no: it has to be below.
 - **Does a gap in the light readings put a warmth milestone in doubt?** Taken as no: a date is only marked for a gap in the readings that it depends on.
 - **Do several sensors make one line?** Taken as no: each has its own, and a planting follows one for temperature and one for light.
+- **While the clocks go back, is a row that repeats the last one a repeat, or a reading an hour later?** Without an offset there's no telling. Taken as an hour later, as an hourly logger would write it.
 
 ## Rules that must always hold
 1. The same temperatures give me exactly the same totals, in Celsius or in Fahrenheit.
@@ -28,6 +29,9 @@
 - A repeated reading counts once. Two that differ, for the same sensor and time, are refused.
 - Sensor names ignore case. Rows that name none come from the sensor `unnamed`. A plan that names a sensor with no readings, or leaves a choice of sensors open, is refused.
 - A reading at a local time that the clocks skipped is refused. A time that they showed twice means the first of the two that's after the sensor's previous row, and is refused if neither is. A row of light may share its time with the row of temperature before it, or the other way round, and only rows with a quantity that the file has a column for count as previous. So such rows need to be oldest first, or have offsets.
+- A reading with a date and no time is at midnight. A row with no temperature and no light is ignored, whatever its time says.
+- A sowing at a time that the clocks showed twice means the first. One that they skipped is read as if they hadn't changed yet.
 - Daily means leave out the time that wasn't measured.
 - An estimate's pace is the mean over the last `recent days` × 24 hours, even if some were before the sowing. It runs on from the sensor's last reading, or from the report's end if the sensor has fallen into a gap, or from the sowing if that's later. The slowest quota decides.
 - There's no estimated date if an unmet quota has no recent readings or no recent progress, or would take over 365 days.
+- A date after the year 9999 is printed as 9999-12-31.

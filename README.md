@@ -74,10 +74,20 @@ A CSV file needs a `time` column, and `temperature` or `light` or both. Other co
 
 ## What's proved and what's tested
 
-Proved for every input:
-- A number of degrees Celsius and the same temperature in Fahrenheit become the same value. Reading the number and its unit from text is only tested.
-- On any piece of one line, warmth and chill are split at the exact crossing, and a piece that stays on one side counts in full.
-- No piece of line is drawn across a gap, and any other line is cut to exactly the time asked for, such as from the sowing on.
-- A milestone or an estimate is flagged as uncertain exactly when the readings that it needs have a gap between the sowing and then. Choosing those readings and printing the flag are only tested.
+The proofs are about the values that were read from your files, and the totals and times that are worked out from them. Turning text into those values, and the answers into text, is only tested.
 
-Only tested: adding the pieces up as exact fractions and finding when a quota was met (both against slow models), the estimates' dates, calendar days, reading the files and the report's text. That each sensor's readings end up in order is checked on every run.
+| Proved for every input | Where the proof stops |
+|-|-|
+| A temperature becomes the same value in Celsius and in Fahrenheit, and so does a quota in C-days and in F-days. | Reading a number and its unit from text is only tested, and so is the size of a C-day, a chill-hour and a mol. |
+| Sorting a sensor's readings loses none and adds none, and keeps a repeat once. It refuses them exactly when two differ for the same time. | Reading the rows, and refusing a bad one with its line number, is only tested. |
+| On any piece of a line, warmth and chill are split at the exact crossing, and a piece that stays on one side counts in full. | |
+| A total is the exact sum of each line's part in the time asked for, taken once. It stands still during a gap. It never has more hours of chill than have passed. | Rounding it for the report, and daily means, are only tested. |
+| A planting's totals and quotas count from its sowing, and use the sensors that its plan chooses. Warmth is judged by its base, and chill by its own threshold. | Passing the plan's gap limit and the newest reading's time to this code is only tested. |
+| A milestone is reached exactly when all of its quotas are met, and is timed to the millisecond when the last one was. It's never met before one that's listed above it. | Turning that time into a date in your zone is only tested. |
+| A milestone is flagged as uncertain exactly when the readings that it needs have a gap between the sowing and then. For an estimate, it's between the sowing and the report's end. | Printing the flag, the count of gaps and the `*` of `--daily` is only tested. |
+| The days of `--daily` cover the planting's time once, so before rounding they add up to its totals. | That they're cut at your midnights is only tested. |
+| What's left of a quota is the quota less the total, and no estimate is before the sowing. | The pace and the estimated date are only tested. |
+
+The proofs cover the calls that return, so they don't rule out a crash. Sums are checked for overflow as the program runs, and damaged files are tested.
+
+Besides the examples, the tests draw whole greenhouses, with two sensors, two plantings and two overlapping files, in mixed scales and in five time zones, three of whose clocks change. Each planting's report has to be the same however it's written down, and has to match a slow model (src/model.tests) line for line. A script runs a year of readings through the built program.
