@@ -70,6 +70,14 @@ test "a planting follows the sensors that it names" with scenarios {
     and in_frame.contains("21.6 mol, 43.2 a day (roof)")
 }
 
+test "the only thermometer's own light is followed, whether or not the plan names it"
+    with scenarios {
+  log = three_sensors.lines().filter(row => not row.contains("frame")).join("\n")
+  outcome = warmth(pea + each("sensor: bench", ""), log)
+  expect outcome.stderr == ""
+  expect outcome.stdout.contains("4.3 mol, 8.6 a day (bench)")
+}
+
 test "a sensor that's unknown or in doubt is refused" with scenarios {
   expect warmth(pea, three_sensors)
     == refused("plan:2: Pea needs a 'sensor' line, to choose from bench, frame")
