@@ -33,8 +33,21 @@ spec fn should_follow(
 ) -> Bool {
   named = if quantity == :light { planting.light_sensor } else { planting.sensor }
   if named is some(name) { return sensor == name and readings.has(name, quantity) }
-  if planting.sensor is some(name) and readings.has(name, quantity) { return sensor == name }
+  (is_thermometer(planting, readings, sensor) and readings.has(sensor, quantity))
+    or has_no_other(readings, quantity, sensor)
+}
+
+spec fn is_thermometer(planting: Planting, readings: Readings, sensor: Str) -> Bool {
+  if planting.sensor is some(name) { return sensor == name }
+  readings.has(sensor, :temperature) and has_no_other(readings, :temperature, sensor)
+}
+
+spec fn has_no_other(readings: Readings, quantity: Quantity, sensor: Str) -> Bool {
   every channel, _ in readings.channels { channel.quantity != quantity or channel.sensor == sensor }
+}
+
+spec fn has_none_to_follow(planting: Planting, quantity: Quantity, readings: Readings) -> Bool {
+  every sensor: Text { not should_follow(planting, quantity, readings, sensor) }
 }
 
 // This has the readings of the sensor that the planting should follow, and no others.
@@ -50,9 +63,7 @@ spec fn Source.is_for(self, planting: Planting, quantity: Quantity, readings: Re
 
 fn choose_sensor(planting: Planting, quantity: Quantity, readings: Readings) -> Text {
   claim if succeeds { should_follow(planting, quantity, readings, result) }
-  claim if fails {
-    every sensor: Text { not should_follow(planting, quantity, readings, sensor) }
-  }
+  claim if fails { has_none_to_follow(planting, quantity, readings) }
 
   sensors = readings.sensors(quantity)
   named = match quantity {
@@ -75,6 +86,7 @@ fn choose_sensor(planting: Planting, quantity: Quantity, readings: Readings) -> 
 
 fn find_source(planting: Planting, quantity: Quantity, readings: Readings) -> Source {
   claim if succeeds { result.is_for(planting, quantity, readings) }
+  claim if fails { has_none_to_follow(planting, quantity, readings) }
 
   channel = Channel { sensor: choose_sensor(planting, quantity, readings), quantity }
   Source { series: readings.channels.get(channel) else no_readings, channel }
@@ -86,6 +98,12 @@ pub fn Growth.new(planting: Planting, readings: Readings, latest: Instant) -> Gr
       and result.span.end == latest
       and result.temperature.is_for(planting, :temperature, readings)
       and result.light.is_for(planting, :light, readings)
+  }
+
+  // A planting is only refused if its plan and the defaults leave it without a sensor.
+  claim if fails {
+    has_none_to_follow(planting, :temperature, readings)
+      or has_none_to_follow(planting, :light, readings)
   }
 
   Growth {
