@@ -61,6 +61,15 @@ spec fn Source.is_for(self, planting: Planting, quantity: Quantity, readings: Re
     }
 }
 
+fn thermometer(planting: Planting, readings: Readings) -> Text? {
+  claim every sensor: Text {
+    (result == sensor) == is_thermometer(planting, readings, sensor)
+  }
+
+  if planting.sensor is some(name) { return name }
+  if readings.sensors(:temperature) is [only_sensor] { only_sensor } else { none }
+}
+
 fn choose_sensor(planting: Planting, quantity: Quantity, readings: Readings) -> Text {
   claim if succeeds { should_follow(planting, quantity, readings, result) }
   claim if fails { has_none_to_follow(planting, quantity, readings) }
@@ -76,7 +85,7 @@ fn choose_sensor(planting: Planting, quantity: Quantity, readings: Readings) -> 
     fail planting.place.mistake("there are no {quantity.name} readings from '{name}'")
   }
 
-  if planting.sensor is some(thermometer) and sensors.has(thermometer) { return thermometer }
+  if thermometer(planting, readings) is some(name) and sensors.has(name) { return name }
   if sensors.is_empty() { return unnamed_sensor }
   if sensors is [only_sensor] { return only_sensor }
   fail planting.place.mistake(
