@@ -96,6 +96,11 @@ test "each kind of failure has its exit code" with scenarios {
   expect warmth(pea, one_day, "plan").exit_code == 2
 }
 
+test "a degree sign in Latin-1 is refused with its line" with scenarios {
+  log = concat(["time,temperature\n2026-03-01 00:00,5C\n2026-03-01 01:00,5", [0xb0], "C\n"])
+  expect warmth(pea, log) == refused("log:3: this isn't UTF-8 text")
+}
+
 test "a reader that goes away ends the tool with 141" with scenarios {
   scenarios.run(main, autostart: false, files: [("plan", pea), ("log", one_day)], () => {
     process = start_command("plan log")
