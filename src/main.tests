@@ -4,9 +4,9 @@ import server/scenarios { CommandResult, run_command, start_command }
 import ./greenhouse { Greenhouse }
 import ./model { expected_report }
 
-fn warmth(plan_text: Str, log: [u8], arguments: Str = "plan log") -> CommandResult {
+fn warmth(plan_text: [u8], log: [u8], arguments: Str = "plan log") -> CommandResult {
   var outcome = CommandResult {}
-  scenarios.run(main, autostart: false, files: [("plan", plan_text.bytes), ("log", log)], () => {
+  scenarios.run(main, autostart: false, files: [("plan", plan_text), ("log", log)], () => {
     outcome = run_command(arguments, input: log)
   })
 
@@ -99,6 +99,18 @@ test "each kind of failure has its exit code" with scenarios {
 test "a degree sign in Latin-1 is refused with its line" with scenarios {
   log = concat(["time,temperature\n2026-03-01 00:00,5C\n2026-03-01 01:00,5", [0xb0], "C\n"])
   expect warmth(pea, log) == refused("log:3: this isn't UTF-8 text")
+}
+
+test "whatever byte spoils a value in either file, it's a mistake on that line" (byte: u8)
+    with scenarios {
+  (file, text) = each(("plan", pea), ("log", one_day))
+  lines = text.lines()
+  line = each(3..=5)  // In both files, these lines end in a value that an x can't follow.
+  spoiled = concat([lines[..line].join("\n"), "x", [byte], "\n", lines[line..].join("\n")])
+
+  outcome = if file == "plan" { warmth(spoiled, one_day) } else { warmth(pea, spoiled) }
+  expect outcome.exit_code == 1 and outcome.stdout == ""
+  expect outcome.stderr.starts_with("warmth: {file}:{line}: ")
 }
 
 test "a reader that goes away ends the tool with 141" with scenarios {
