@@ -2,7 +2,7 @@
 import cli
 import io
 import system
-import ./mistake { Invalid, Mistake }
+import ./mistake { Invalid, Mistake, Place }
 import ./plan { Plan }
 import ./readings { Collector }
 import ./report { report }
@@ -23,14 +23,25 @@ Options is cli.Cli {
   plan as "PLAN", readings as "READINGS", fahrenheit as "-f --fahrenheit", daily as "-d --daily"
 }
 
+fn decode(file: Str, bytes: [u8]) -> Str {
+  if bytes.utf8() is some(text) { return text }
+  for index, line in bytes.split('\n') {
+    if line.utf8() is none {
+      fail Place { file, line: index + 1 }.mistake("this isn't UTF-8 text")
+    }
+  }
+
+  panic("lines of UTF-8 make a file of UTF-8")
+}
+
 fn run(options: Options) -> Text {
-  plan = Plan.parse(options.plan.text(), io.read_text(options.plan.path()))
+  plan_bytes = io.read(options.plan.path())
+  plan = Plan.parse(options.plan.text(), decode(options.plan.text(), plan_bytes))
 
   var collector = Collector()
   for file in options.readings {
-    text = io.reader_or_stdin(file.path()).read_all().into_text()
-      else fail Invalid("{file.text()}: this isn't UTF-8 text")
-    collector.add_file(file.text(), text, plan.clocks)
+    bytes = io.reader_or_stdin(file.path()).read_all()
+    collector.add_file(file.text(), decode(file.text(), bytes), plan.clocks)
   }
 
   readings = collector.readings(plan.gap_limit)

@@ -90,7 +90,7 @@ test "a sensor that's unknown or in doubt is refused" with scenarios {
 test "each kind of failure has its exit code" with scenarios {
   expect warmth(pea + "oops", one_day) == refused("plan:6: expected 'key: value'")
   expect warmth(pea, "time,light") == refused("there are no readings")
-  expect warmth(pea, [0xb0]) == refused("log: this isn't UTF-8 text")
+  expect warmth(pea, [0xb0]) == refused("log:1: this isn't UTF-8 text")
   expect warmth(pea, one_day, "plan x")
     == CommandResult { exit_code: 2, stderr: "warmth: x: no such file or folder\n" }
   expect warmth(pea, one_day, "plan").exit_code == 2
