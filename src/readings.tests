@@ -88,6 +88,12 @@ test "a bad heading is refused" {
     == "1.csv:1: give the time zone in the plan or in each time, and not in the heading"
 }
 
+test "a no-break space beside a name hides no column and makes no new sensor" {
+  log = "time,sensor,temperature (F),light\n2026-03-01 08:00,a,50,1lux\n2026-03-01 09:00,,50,1lux"
+  (plain, spaced) = each((" (F)", "\u{a0}(F)"), ("sensor", "sensor\u{a0}"), (",,", ",\u{a0},"))
+  expect read_files([log.replace(plain, spaced)]) == read_files([log])
+}
+
 fn row_refusal(row: Str) -> Text { refusal(["time,temperature,light\n{row}"]) }
 
 test "a bad row is refused with its line" {
