@@ -57,9 +57,9 @@ fn find_column(headings: [Text], wanted: Str) -> Column? {
   var found: Column? = none
   for index, heading in headings {
     (name, rest) = heading.cut('(')
-    if not name.trim().equals_no_case_ascii(wanted) { continue }
+    if not unicode.trim(name).equals_no_case_ascii(wanted) { continue }
     if found is not none { fail Invalid("there are two {wanted} columns") }
-    found = Column { index, unit: (rest else "").trim().trim_suffix(")").trim() }
+    found = Column { index, unit: unicode.trim(unicode.trim(rest else "").trim_suffix(")")) }
   }
 
   found
@@ -153,7 +153,7 @@ fn Collector.can_be_next(self, sensor: Str, cells: [Text], columns: Columns, at:
 fn Collector.add_row(edit self, cells: [Text], line: Size, columns: Columns, clocks: Zone) {
   if columns.quantities.all(((_, column)) => column.cell(cells).is_empty()) { return }
 
-  name = if columns.sensor is some(column) { column.cell(cells) } else { "" }
+  name = if columns.sensor is some(column) { unicode.trim(column.cell(cells)) } else { "" }
   sensor = unicode.name_key(if name.is_empty() { unnamed_sensor } else { name })
   at = parse_time(
     columns.time.cell(cells),
