@@ -94,6 +94,11 @@ test "a no-break space beside a name hides no column and makes no new sensor" {
   expect read_files([log.replace(plain, spaced)]) == read_files([log])
 }
 
+test "columns that are ignored may share a name" {
+  expect refusal(["time,temperature,status,light,status\n2026-03-01 08:00,5C,ok,1lux,ok"])
+    == "accepted"
+}
+
 fn row_refusal(row: Str) -> Text { refusal(["time,temperature,light\n{row}"]) }
 
 test "a bad row is refused with its line" {
