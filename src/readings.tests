@@ -99,6 +99,23 @@ test "columns that are ignored may share a name" {
     == "accepted"
 }
 
+fn quoted(cell: Str) -> Text { "\"{cell.replace("\"", "\"\"")}\"" }
+
+const other_headings: List<Text> = ["", "status", "Status", "uptime", "soil temperature (C)"]
+
+test "no other columns change the readings, whatever they hold" (others: List<(u8, u8, Text)>) {
+  var headings: List<Text> = ["time", "sensor", "temperature", "light"]
+  var cells: List<Text> = ["2026-03-01 08:00", "bench", "5C", "1lux"]
+  expected = read_files(["{headings.join(",")}\n{cells.join(",")}"])
+  for (position, name, cell) in others {
+    index = Int(position) % (headings.size + 1)
+    headings.insert(index, other_headings[Int(name) % other_headings.size])
+    cells.insert(index, quoted(cell))
+  }
+
+  expect read_files(["{headings.join(",")}\n{cells.join(",")}"]) == expected
+}
+
 fn row_refusal(row: Str) -> Text { refusal(["time,temperature,light\n{row}"]) }
 
 test "a bad row is refused with its line" {
@@ -144,7 +161,7 @@ test "a row that can't be understood is refused with its own line, wherever it i
 
 test "whatever is in a cell, it's either kept or refused" (cell: Text, quantity: Quantity) {
   unit = if quantity == :light { "lux" } else { "C" }
-  log = "time,{quantity.name} ({unit})\n2026-03-01 08:00,\"{cell.replace("\"", "\"\"")}\""
+  log = "time,{quantity.name} ({unit})\n2026-03-01 08:00,{quoted(cell)}"
   readings = read_files([log]) catch e {
     expect e.place.line == 2
     return
