@@ -124,12 +124,17 @@ pub fn Collector.add_file(edit self, file: Str, text: Str, clocks: Zone) {
 
 fn Collector.add_rows(edit self, file: Str, text: Str, clocks: Zone) {
   @files.push(file)
-  var rows = csv.named_reader(text, ',')
-  columns = find_columns(rows.names) catch e {
+  var rows = csv.reader(text, ',')  // A named_reader would refuse ignored columns with one name.
+  headings: List<Text> = if rows.next() { rows.row } else { [] }
+  columns = find_columns(headings) catch e {
     fail Place { file, line: rows.line }.mistake(e.message)
   }
 
   while rows.next() {
+    if rows.row.size != headings.size {
+      fail Place { file, line: rows.line }.mistake("{csv.ErrorKind.wrong_cell_count.message()}")
+    }
+
     @add_row(rows.row, rows.line, columns, clocks) catch e {
       fail Place { file, line: rows.line }.mistake(e.message)
     }
