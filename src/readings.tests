@@ -67,6 +67,21 @@ test "a log that's split into files runs straight through the clocks going back"
     == read_files([long_night(rows)])
 }
 
+fn needs_offset(place: Str, at: Str) -> Text {
+  "{place}: the clocks showed '2026-10-25 {at}' twice, so it needs an offset such as +01:00"
+}
+
+test "files that overlap while the clocks go back don't add an hour" {
+  earlier = long_night(["00:40,1C,", "01:10,2C,", "01:20,3C,"])
+  later = long_night(["01:10,2C,", "01:20,3C,", "01:30,4C,"])
+  expect refusal([earlier, later]) == needs_offset("2.csv:2", "01:10")
+}
+
+test "a log that's newest first isn't taken for the clocks going back" {
+  expect refusal([long_night(["01:40,3C,", "01:10,2C,", "00:40,1C,"])])
+    == needs_offset("1.csv:3", "01:10")
+}
+
 test "a file of light doesn't follow on from a file of temperatures" {
   warm = "time,temperature\n2026-10-26 00:00,1C"
   expect read_files([warm, "time,light\n2026-10-25 01:10,1lux"])
