@@ -82,6 +82,70 @@ test "a log that's newest first isn't taken for the clocks going back" {
     == needs_offset("1.csv:3", "01:10")
 }
 
+// What a sensor logs at one time. There are few values, so that both hours often have the same.
+table Logged | cells: Str {
+  nothing    | ""
+  cold       | "1C,"
+  mild       | "2C,"
+  light      | ",1lux"
+  together   | "1C,1lux"
+  apart      | "1C, ,1lux"
+}
+
+// The clock's time and its offset, from before the repeated hour to after it.
+const ticks: List<(Text, Text)> = [
+  ("00:40", "+01"),
+  ("01:00", "+01"),
+  ("01:20", "+01"),
+  ("01:40", "+01"),
+  ("01:00", "Z"),
+  ("01:20", "Z"),
+  ("01:40", "Z"),
+  ("02:00", "Z"),
+]
+
+fn night_rows(night: [Logged], has_offsets: Bool = false) -> List<Text> {
+  var rows: List<Text> = ["00:00,1C,"]
+  for i, (at, offset) in ticks {
+    for cells in night[i].cells.words() {
+      rows.push(if has_offsets { "{at}{offset},{cells}" } else { "{at},{cells}" })
+    }
+  }
+
+  rows
+}
+
+fn shows_the_change(rows: [Text]) -> Bool { not rows.map(row => row[..5]).is_sorted() }
+
+fn expect_same_or_refused(texts: [Str], whole: Readings, is_clear: Bool) {
+  if is_clear or not refusal(texts).contains("needs an offset") {
+    expect read_files(texts) == whole
+  }
+}
+
+test "no overlap, cut or order of files moves a reading while the clocks go back" (
+  night: [Logged; 8],
+) {
+  rows = night_rows(night)
+  whole = read_files([long_night(rows)])
+  if shows_the_change(rows) {
+    expect whole == read_files([long_night(night_rows(night, has_offsets: true))])
+  }
+
+  for end in 0..=rows.size {
+    for start in 0..=end {
+      (earlier, later) = (long_night(rows[..end]), long_night(rows[start..]))
+      is_clear =
+        start == rows.size or not rows[start].starts_with("01:") or shows_the_change(rows[start..])
+      expect_same_or_refused([earlier, later], whole, is_clear)
+      expect_same_or_refused([later, earlier], whole, is_clear)
+    }
+  }
+
+  misses_the_hour = rows.all(row => not row.starts_with("01:"))
+  expect_same_or_refused([long_night(rows.reversed())], whole, is_clear: misses_the_hour)
+}
+
 test "a file of light doesn't follow on from a file of temperatures" {
   warm = "time,temperature\n2026-10-26 00:00,1C"
   expect read_files([warm, "time,light\n2026-10-25 01:10,1lux"])
