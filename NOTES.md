@@ -28,7 +28,8 @@
 - So that the exact arithmetic can't overflow, temperatures run from absolute zero to 1000 °C, light from 0 to 2000 klux, and the gap limit up to 365 days. A number may have 24 decimals, and be up to a trillion.
 - A repeated reading counts once. Two that differ, for the same sensor and time, are refused.
 - Sensor names ignore case. Rows that name none come from the sensor `unnamed`. A plan that names a sensor with no readings, or leaves a choice of sensors open, is refused.
-- A reading at a local time that the clocks skipped is refused. A time that they showed twice means the first of the two that's after the sensor's previous row, and is refused if neither is. A row of light may share its time with the row of temperature before it, or the other way round, and only rows with a quantity that the file has a column for count as previous. So such rows need to be oldest first, or have offsets.
+- A reading at a local time that the clocks skipped is refused. A time that they showed twice means the first of the two that's after the sensor's previous row in that file. It's refused if neither is, or if the sensor's next row there is earlier. A row of light may share its time with the row of temperature before it, or the other way round.
+- If a sensor's rows in a file begin in that repeated hour, they carry on from an earlier file whose rows stopped in it, unless that one's last row has a quantity that this file lacks, or this file's first repeats a reading. Otherwise they begin before the clocks went back. That's refused if another file has the sensor's rows in that hour, unless this file's own times go back.
 - A reading with a date and no time is at midnight. A row with no temperature and no light is ignored, whatever its time says.
 - A sowing at a time that the clocks showed twice means the first. One that they skipped is read as if they hadn't changed yet.
 - Daily means leave out the time that wasn't measured.

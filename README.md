@@ -72,6 +72,8 @@ time,sensor,temperature,light
 
 A CSV file needs a `time` column, and `temperature` or `light` or both. Other columns than these and `sensor` are ignored, and an empty cell is no reading. Temperatures are in `C` or `F`, and light is in `umol` (µmol/m²/s), `lux` or `klux`. A heading such as `temperature (F)` gives the unit of bare numbers. Lux is converted as sunlight, at 54 lux to 1 µmol/m²/s, so use `umol` under lamps. Rows may be in any order, and files may overlap.
 
+The exception is the hour that's repeated when the clocks go back. Times in it need an offset, or else their rows have to be oldest first. If a file begins in that hour, name it after the one that it follows, and you may be asked for an offset on its first row.
+
 ## What's proved and what's tested
 
 The proofs are about the values that were read from your files, and the totals and times that are worked out from them. Turning text into those values, and the answers into text, is only tested.
@@ -79,7 +81,7 @@ The proofs are about the values that were read from your files, and the totals a
 | Proved for every input | Where the proof stops |
 |-|-|
 | A temperature becomes the same value in Celsius and in Fahrenheit, and so does a quota in C-days and in F-days. | Reading a number and its unit from text is only tested, and so is the size of a C-day, a chill-hour and a mol. |
-| Sorting a sensor's readings loses none and adds none, and keeps a repeat once. It refuses them exactly when two differ for the same time. | Reading the rows, and refusing a bad one with its line number, is only tested. |
+| Sorting a sensor's readings loses none and adds none, and keeps a repeat once. It refuses them exactly when two differ for the same time. | Reading the rows, and refusing a bad one with its line number, is only tested. So is settling or refusing a time that the clocks showed twice. |
 | On any piece of a line, warmth and chill are split at the exact crossing, and a piece that stays on one side counts in full. | |
 | A total is the exact sum of each line's part in the time asked for, taken once. It stands still during a gap. It never has more hours of chill than have passed. | Rounding it for the report, and daily means, are only tested. |
 | A planting's totals and quotas count from its sowing, and use the sensors that its plan chooses. Warmth is judged by its base, and chill by its own threshold. | Passing the plan's gap limit and the newest reading's time to this code is only tested. |

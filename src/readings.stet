@@ -4,6 +4,7 @@ import unicode
 import zone { Zone }
 import ./mistake { Invalid, Place }
 import ./series { GapLimit, Instant, Point, Series }
+import ./timeline { Row, RowTime, Timeline }
 import ./units { Level, Measurement }
 
 // These are also the names of the columns.
@@ -83,18 +84,18 @@ fn find_columns(headings: [Text]) -> Columns {
   Columns { time, sensor: find_column(headings, "sensor"), quantities }
 }
 
-// When the clocks go back, they show some times twice. Such a time means the first of the two that
-// can be the sensor's next.
-fn parse_time(text: Str, clocks: Zone, can_be_next: fn(Instant) -> Bool) -> Instant {
+fn parse_time(text: Str, clocks: Zone, place: Place) -> RowTime {
   parsed =
     zone.parse_iso8601(text) else fail Invalid("'{text}' isn't a time such as 2026-03-01 14:30")
   match parsed.moment_in(clocks) {
-    :unique(moment) => moment.ms()
+    :unique(moment) => RowTime { first: moment.ms(), second: moment.ms() }
     :skipped(_, _) => fail Invalid("the clocks skipped '{text}'")
-    :ambiguous(first, second) => {
-      if can_be_next(first.ms()) { return first.ms() }
-      if can_be_next(second.ms()) { return second.ms() }
-      fail Invalid("the clocks showed '{text}' twice, so it needs an offset such as +01:00")
+    :ambiguous(first, second) => RowTime {
+      first: first.ms(),
+      second: second.ms(),
+      doubt: place.mistake(
+        "the clocks showed '{text}' twice, so it needs an offset such as +01:00"
+      ),
     }
   }
 }
@@ -109,10 +110,14 @@ fn parse_level(text: Str, quantity: Quantity, default_unit: Str) -> Level {
 }
 
 // `file` is an index into the Collector's `files`.
-type Entry { point: Point, file: Size, line: Size }
+type Entry { point: Point, file: Size, line: Int }
 
 // Gathers rows from any number of files, in any order.
-pub type Collector { files: List<Text> = [], entries: Map<Channel, List<Entry>> = Map() }
+pub type Collector {
+  files: List<Text> = [],
+  entries: Map<Channel, List<Entry>> = Map(),
+  timeline: Timeline = Timeline(),
+}
 
 pub fn Collector.new() -> Collector { Collector {} }
 
@@ -131,47 +136,37 @@ fn Collector.add_rows(edit self, file: Str, text: Str, clocks: Zone) {
   }
 
   while rows.next() {
+    place = Place { file, line: rows.line }
     if rows.row.size != headings.size {
-      fail Place { file, line: rows.line }.mistake("{csv.ErrorKind.wrong_cell_count.message()}")
+      fail place.mistake("{csv.ErrorKind.wrong_cell_count.message()}")
     }
 
-    @add_row(rows.row, rows.line, columns, clocks) catch e {
-      fail Place { file, line: rows.line }.mistake(e.message)
-    }
+    @add_row(rows.row, place, columns, clocks) catch Invalid(e) { fail place.mistake(e.message) }
   }
 }
 
-// Returns true if a row with these cells, at this time, would come after the sensor's previous row.
-// It may share that row's time, if it gives another quantity.
-fn Collector.can_be_next(self, sensor: Str, cells: [Text], columns: Columns, at: Instant) -> Bool {
-  var last_entries = List<Entry>()
-  for (quantity, column) in columns.quantities {
-    last = @entries.get(Channel { sensor, quantity })?.last() else continue
-    if last.point.at == at and not column.cell(cells).is_empty() { return false }
-    last_entries.push(last)
-  }
-
-  previous = last_entries.max_by(entry => (entry.file, entry.line)) else return true
-  previous.point.at <= at
-}
-
-fn Collector.add_row(edit self, cells: [Text], line: Size, columns: Columns, clocks: Zone) {
+fn Collector.add_row(edit self, cells: [Text], place: Place, columns: Columns, clocks: Zone) {
   if columns.quantities.all(((_, column)) => column.cell(cells).is_empty()) { return }
 
   name = if columns.sensor is some(column) { unicode.trim(column.cell(cells)) } else { "" }
-  sensor = unicode.name_key(if name.is_empty() { unnamed_sensor } else { name })
-  at = parse_time(
-    columns.time.cell(cells),
-    clocks,
-    time => @can_be_next(sensor, cells, columns, time),
-  )
+  var row = Row {
+    file: @files.size - 1,
+    sensor: unicode.name_key(if name.is_empty() { unnamed_sensor } else { name }),
+    time: parse_time(columns.time.cell(cells), clocks, place),
+    levels: [],
+  }
+
   for (quantity, column) in columns.quantities {
     cell = column.cell(cells)
-    if cell.is_empty() { continue }
+    if not cell.is_empty() {
+      row.levels.push((quantity, parse_level(cell, quantity, column.unit)))
+    }
+  }
 
-    point = Point { at, level: parse_level(cell, quantity, column.unit) }
-    edit entries = @entries.get_or_insert(Channel { sensor, quantity }, [])
-    entries.push(Entry { point, file: @files.size - 1, line })
+  at = @timeline.add(row, columns.quantities.map(((quantity, _)) => quantity))
+  for (quantity, level) in row.levels {
+    edit entries = @entries.get_or_insert(Channel { sensor: row.sensor, quantity }, [])
+    entries.push(Entry { point: Point { at, level }, file: row.file, line: place.line })
   }
 }
 
@@ -235,8 +230,10 @@ pub fn Collector.readings(self, gap_limit: GapLimit) -> Readings {
   }
 
   claim if fails {
-    any _, entries in @entries { have_conflict(entries) }
+    @timeline.doubt() is not none or any _, entries in @entries { have_conflict(entries) }
   }
+
+  if @timeline.doubt() is some(doubt) { fail doubt }
 
   var channels = Map<Channel, Series>()
   for channel, entries in @entries {

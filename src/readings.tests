@@ -82,6 +82,19 @@ test "a log that's newest first isn't taken for the clocks going back" {
     == needs_offset("1.csv:3", "01:10")
 }
 
+test "an offset on a file's first row settles the rest" {
+  rows = ["00:40,1C,", "01:10,2C,", "01:20,3C,", "01:30,4C,"]
+  later = long_night(rows[1..]).replace("01:10", "01:10+01:00")
+  expect read_files([long_night(rows[..3]), later]) == read_files([long_night(rows)])
+}
+
+test "no other sensor or year has a say in a repeated time" {
+  heading = "time,sensor,temperature\n"
+  other = heading + each("2026-10-25 01:40,b,1C", "2025-10-26 01:40,a,1C")
+  expect read_files([other, heading + "2026-10-25 01:10,a,1C"])
+    == read_files([other, heading + "2026-10-25 00:10Z,a,1C"])
+}
+
 // What a sensor logs at one time. There are few values, so that both hours often have the same.
 table Logged | cells: Str {
   nothing    | ""

@@ -1,0 +1,86 @@
+// Gives each row its time. When the clocks go back they show some times twice, and only the order
+// of a sensor's rows can tell which is meant. Where that order can't be trusted, a row is refused.
+import ./mistake { Mistake }
+import ./readings { Quantity }
+import ./series { Instant }
+import ./units { Level }
+
+// The instants that a written time could mean. They're the same unless the clocks showed it twice,
+// and then `doubt` is what to tell the grower if there's no choosing between them.
+pub data RowTime { first: Instant, second: Instant, doubt: Mistake? = none }
+
+// Both times are in the one hour that the clocks repeated.
+fn RowTime.shares_hour(self, other: RowTime) -> Bool {
+  max(@first, other.first) < min(@second, other.second)
+}
+
+// `file` is the file's position on the command line.
+pub data Row { file: Size, sensor: Text, time: RowTime, levels: List<(Quantity, Level)> }
+
+// A sensor's latest row, and all the quantities that it has given for that instant.
+type Placed { row: Row, at: Instant, given: List<Quantity> }
+
+// A row may share the previous one's time, if it gives another quantity.
+fn Placed.can_precede(self, row: Row, at: Instant) -> Bool {
+  @at < at or (@at == at and row.levels.all(((quantity, _)) => not @given.has(quantity)))
+}
+
+pub type Timeline {
+  latest: Map<Text, Placed> = Map(),
+  shown_twice: List<Row> = [],  // These are all the rows in a repeated hour.
+  openers: List<Row> = [],      // These are those of them that follow no other row.
+}
+
+pub fn Timeline.new() -> Timeline { Timeline {} }
+
+// A file carries on from an earlier one if that stopped in the same repeated hour, with the same
+// quantities, and the two don't seem to overlap.
+fn Timeline.carries_on(self, earlier: Row, row: Row, columns: [Quantity]) -> Bool {
+  earlier.time.shares_hour(row.time)
+    and earlier.levels.all(((quantity, _)) => columns.has(quantity))
+    and not @same_hour(row).any(other => {
+      other.time.first == row.time.first and other.levels.any(level => row.levels.has(level))
+    })
+}
+
+// The sensor's rows in this row's repeated hour, from every file.
+fn Timeline.same_hour(self, row: Row) -> List<Row> {
+  @shown_twice.filter(other => other.sensor == row.sensor and other.time.shares_hour(row.time))
+}
+
+// Returns the row's time. `columns` has the quantities that its file has columns for.
+pub fn Timeline.add(edit self, row: Row, columns: [Quantity]) -> Instant {
+  claim if succeeds { result == row.time.first or result == row.time.second }
+
+  var at = row.time.first, given = row.levels.map(((quantity, _)) => quantity)
+  if @latest.get(row.sensor) is some(previous)
+      and (previous.row.file == row.file or @carries_on(previous.row, row, columns)) {
+    if not previous.can_precede(row, at) { at = row.time.second }
+
+    // A row in a repeated hour has to be in order with the rows on both sides of it.
+    if row.time.doubt is some(doubt) and not previous.can_precede(row, at) { fail doubt }
+    if previous.row.time.doubt is some(doubt) and at < previous.at { fail doubt }
+
+    if at == previous.at {
+      for quantity in previous.given { given.push_unique(quantity) }
+    }
+  } else if row.time.doubt is not none {
+    @openers.push(row)
+  }
+
+  if row.time.doubt is not none { @shown_twice.push(row) }
+  @latest[row.sensor] = Placed { row, at, given }
+  at
+}
+
+// A file that opens in a repeated hour was taken to open before the clocks went back. If another
+// file has rows in that hour, that's only safe where this one shows them going back.
+pub fn Timeline.doubt(self) -> Mistake? {
+  for opener in @openers {
+    rows = @same_hour(opener)
+    own_times = rows.filter(row => row.file == opener.file).map(row => row.time.first)
+    if own_times.size < rows.size and own_times.is_sorted() { return opener.time.doubt }
+  }
+
+  none
+}
