@@ -6,7 +6,10 @@
 - **Is a temperature exactly at the chill threshold cold?** Taken as no: it has to be below.
 - **Does a gap in the light readings put a warmth milestone in doubt?** Taken as no: a date is only marked for a gap in the readings that it depends on.
 - **Do several sensors make one line?** Taken as no: each has its own, and a planting follows one for temperature and one for light.
-- **While the clocks go back, is a row that repeats the last one a repeat, or a reading an hour later?** Without an offset there's no telling. Taken as an hour later, as an hourly logger would write it.
+- **While the clocks go back, is a row that repeats the last one a repeat, or a reading an hour later?** Without an offset there's no telling. Taken as an hour later, as an hourly logger would write it. So a logger that writes a row twice can have the rest of that hour moved, or be refused. Taking it as a repeat would give an hourly logger a false gap on a steady night.
+- **If a log never shows the clocks going back, which hour is a reading at a repeated time in?** Taken as the first, though rule 7 says not to guess. Refusing it would stop many sparse logs once a year.
+- **Is it dark while a light meter is silent overnight?** Taken as unknown, like any gap. So a meter that only logs for 12 hours of daylight gets twice the true light "a day", and an early estimate that's marked uncertain. Means could use only the days with no gap instead.
+- **May an estimate be dated before the report's end?** Taken as yes, if its sensor is behind another by no more than the gap limit. It could be held to the report's last day instead.
 
 ## Rules that must always hold
 1. The same temperatures give me exactly the same totals, in Celsius or in Fahrenheit.

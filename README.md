@@ -84,7 +84,7 @@ The proofs are about the values that were read from your files, and the totals a
 | Sorting a sensor's readings loses none and adds none, and keeps a repeat once. It refuses them exactly when two differ for the same time. | Reading the rows, and refusing a bad one with its line number, is only tested. So is settling or refusing a time that the clocks showed twice. |
 | On any piece of a line, warmth and chill are split at the exact crossing, and a piece that stays on one side counts in full. | |
 | A total is the exact sum of each line's part in the time asked for, taken once. It stands still during a gap. It never has more hours of chill than have passed. | Rounding it for the report, and daily means, are only tested. |
-| A planting's totals and quotas count from its sowing, and use the sensors that its plan chooses. Warmth is judged by its base, and chill by its own threshold. | Passing the plan's gap limit and the newest reading's time to this code is only tested. |
+| A planting's totals and quotas count from its sowing, and use the sensors that its plan chooses. Its choice is only refused if it names a sensor with no such readings, or leaves several open. Warmth is judged by its base, and chill by its own threshold. | Passing the plan's gap limit and the newest reading's time to this code is only tested. |
 | A milestone is reached exactly when all of its quotas are met, and is timed to the millisecond when the last one was. It's never met before one that's listed above it. | Turning that time into a date in your zone is only tested. |
 | A milestone is flagged as uncertain exactly when the readings that it needs have a gap between the sowing and then. For an estimate, it's between the sowing and the report's end. | Printing the flag, the count of gaps and the `*` of `--daily` is only tested. |
 | The days of `--daily` cover the planting's time once, so before rounding they add up to its totals. | That they're cut at your midnights is only tested. |
@@ -92,4 +92,4 @@ The proofs are about the values that were read from your files, and the totals a
 
 The proofs cover the calls that return, so they don't rule out a crash. Sums are checked for overflow as the program runs, and damaged files are tested.
 
-Besides the examples, the tests draw whole greenhouses, with two sensors, two plantings and two overlapping files, in mixed scales and in five time zones, three of whose clocks change. Each planting's report has to be the same however it's written down, and has to match a slow model (src/model.tests) line for line. A script runs a year of readings through the built program.
+Besides the examples, the tests draw whole greenhouses, with two sensors, two plantings and two overlapping files, in mixed scales and in five time zones, three of whose clocks change. Each planting's report has to be the same however it's written down, and has to match a slow model (src/model.tests) line for line. They also draw nights when the clocks go back, and cut each into every pair of files that covers it. A script runs a year of readings through the built program.
