@@ -57,12 +57,14 @@ pub data Greenhouse {
 
 fn pick<T: Copy>(edit rng: Rng, choices: [T]) -> T { choices[rng.below(choices.size)] }
 
-// Every wait divides 12, which the model relies on.
-fn draw_readings(edit rng: Rng) -> List<Reading> {
+// Every wait that isn't a gap divides 12, which the model relies on. Some gaps are as long as a
+// night can be, and some are just too long.
+fn draw_readings(gap_limit: Int, edit rng: Rng) -> List<Reading> {
   var readings = List<Reading>(), hour = rng.below(8)
   for _ in 0..=rng.below(30) {
     readings.push(Reading { hour, notch: rng.below(5) })
-    hour += pick(edit rng, [1, 1, 1, 2, 2, 2, 3, 3, 3, 4, 4, 6, 12])
+    wait = pick(edit rng, [1, 1, 1, 2, 2, 2, 3, 3, 3, 4, 4, 6, 12])
+    hour += if wait > gap_limit { pick(edit rng, [wait, wait, wait, 18, 19]) } else { wait }
   }
 
   readings
@@ -93,17 +95,49 @@ fn draw_crop(edit rng: Rng) -> Crop {
 }
 
 pub fn Greenhouse.draw(edit rng: Rng) -> Greenhouse {
+  gap_limit = pick(edit rng, [3, 4, 6, 11, 12, 48])
   Greenhouse {
     town: pick(edit rng, Town.all),
     coldest: rng.below(4000) - 3000,
-    gap_limit: pick(edit rng, [3, 4, 6, 11, 12, 48]),
+    gap_limit,
     recent_days: 1 + rng.below(3),
     loggers: Sensor.all.map(_ => Logger {
-      temperatures: draw_readings(edit rng),
-      lights: draw_readings(edit rng),
+      temperatures: draw_readings(gap_limit, edit rng),
+      lights: draw_readings(gap_limit, edit rng),
     }),
     crops: [draw_crop(edit rng), draw_crop(edit rng)],
   }
+}
+
+// Draws five days of one greenhouse twice. In the first its light meters are silent from each dusk
+// to dawn, and in the second they log zero. The log ends at a dawn, or just before one is logged.
+pub fn Greenhouse.draw_asleep_and_awake(edit rng: Rng) -> (Greenhouse, Greenhouse) {
+  var asleep = List<Reading>(), awake = List<Reading>(), dawn = 2 + rng.below(8)
+  for day in 0..5 {
+    (dusk, next_dawn) = (24 * day + 15 + rng.below(8), 24 * (day + 1) + 2 + rng.below(8))
+    for hour in dawn..next_dawn {
+      reading = Reading { hour, notch: if dawn < hour < dusk { rng.below(5) } else { 0 } }
+      awake.push(reading)
+      if hour <= dusk { asleep.push(reading) }
+    }
+
+    dawn = next_dawn
+  }
+
+  awake.push(Reading { hour: dawn, notch: 0 })
+  if rng.below(2) == 0 { asleep.push(Reading { hour: dawn, notch: 0 }) }
+
+  // The shortest of those nights is a gap, and each crop ends with more light than five days give.
+  var house = Greenhouse { ..Greenhouse.draw(edit rng), gap_limit: 3 }
+  for edit crop in house.crops {
+    crop.stages.push([Target { kind: :light, tenths: 4000 + rng.below(4000) }])
+  }
+
+  temperatures = List.filled_by(dawn + 1, hour => Reading { hour, notch: rng.below(5) })
+  (
+    Greenhouse { ..house, loggers: Sensor.all.map(_ => Logger { temperatures, lights: asleep }) },
+    Greenhouse { ..house, loggers: Sensor.all.map(_ => Logger { temperatures, lights: awake }) },
+  )
 }
 
 type Hundredths = Decimal(2)

@@ -587,3 +587,17 @@ test "the whole report agrees with a slow model" (seed: u64, in_fahrenheit: Bool
   expect report_on(house, if in_fahrenheit { "-f" } else { "" }, edit rng)
     == expected_report(house, in_fahrenheit)
 }
+
+// Keeps the totals, means and milestones, and drops the table of days and all mention of gaps.
+fn figures(lines: [Text]) -> List<Text> {
+  lines
+    .filter(line => not (line[0].is_digit() or line.starts_with("gaps") or line.starts_with("*")))
+    .map(line => line.replace(" (uncertain: after a gap)", ""))
+}
+
+test "a meter that sleeps at night gives the same figures as one that logs zero" (seed: u64)
+    with scenarios {
+  var rng = random.new(seed)
+  (asleep, awake) = Greenhouse.draw_asleep_and_awake(edit rng)
+  expect figures(report_on(asleep, "", edit rng)) == figures(report_on(awake, "", edit rng))
+}

@@ -8,7 +8,7 @@ const per_day = 24 * per_hour
 const per_notch = 288                      // This makes the level in the middle of any step whole.
 const per_unit = per_notch * per_day * 10  // Amounts count this many to a C-day, chill-hour or mol.
 
-type Step = measured(Int) | waiting | gap
+type Step = measured(Int) | waiting | gap | night
 
 fn gain(crop: Crop, kind: Kind, level: Int) -> Int {
   match kind {
@@ -23,6 +23,8 @@ fn gained(steps: [Step]) -> Int {
 }
 
 fn measured(steps: [Step]) -> Int { steps.count(step => step is :measured(_)) }
+fn averaged(steps: [Step]) -> Int { steps.count(step => step is :measured(_) | :night) }
+fn has_gap(steps: [Step]) -> Bool { steps.any(step => step is :gap | :night) }
 
 fn tenths_text(tenths: Int) -> Text { "{tenths / 10}.{tenths % 10}" }
 fn rounded(over: Int, under: Int) -> Text { tenths_text((20 * over + under) / (2 * under)) }
@@ -38,7 +40,13 @@ fn Track.new(house: Greenhouse, crop: Crop, kind: Kind, latest: Int) -> Track {
     before = readings.last_where(reading => reading.hour * per_hour <= step)
     after = readings.first_where(reading => reading.hour * per_hour > step)
     wait = (after?.hour else latest) - (before?.hour else crop.sown)
-    if wait > house.gap_limit { return Step.gap }
+    if wait > house.gap_limit {
+      is_night = kind == :light
+        and before is some(dusk)
+        and wait <= 18
+        and house.town.date(dusk.hour - 1) != house.town.date(dusk.hour + wait)
+      return if is_night { Step.night } else { Step.gap }
+    }
 
     (some(a), some(b)) = (before, after) else return Step.waiting
     half_steps = 2 * (step - a.hour * per_hour) + 1
@@ -78,7 +86,7 @@ fn Model.total_line(self, kind: Kind) -> Text {
   detail = match kind {
     :warmth => " above"
     :chill => " below"
-    :light => ", {rounded(gained(steps) * per_day, measured(steps) * per_unit)} a day"
+    :light => ", {rounded(gained(steps) * per_day, averaged(steps) * per_unit)} a day"
   }
 
   amount = rounded(gained(steps), @unit(kind))
@@ -89,7 +97,7 @@ fn Model.gap_lines(self, kind: Kind, name: Str) -> List<Text> {
   track = @tracks[Int(kind)]
   var starts = List<Int>(), lost = 0
   for hour in @start / per_hour..@end / per_hour {
-    if track.steps[hour * per_hour] != :gap { continue }
+    if track.steps[hour * per_hour] is not :gap | :night { continue }
     lost += 1
     if hour == @crop.sown or track.readings.any(reading => reading.hour == hour) {
       starts.push(hour)
@@ -107,7 +115,7 @@ fn Model.missing(self, target: Target, until: Int) -> Int {
 fn Model.date(self, step: Int) -> Text { @house.town.date(step / per_hour) }
 
 fn Model.mark(self, targets: [Target], until: Int) -> Str {
-  is_uncertain = targets.any(target => @steps(target.kind, @start, until).has(:gap))
+  is_uncertain = targets.any(target => has_gap(@steps(target.kind, @start, until)))
   if is_uncertain { " (uncertain: after a gap)" } else { "" }
 }
 
@@ -138,14 +146,14 @@ fn Model.estimate_lines(self, name: Str, targets: [Target]) -> List<Text> {
       continue
     }
 
-    pace = rounded(gained(recent) * per_day, measured(recent) * @unit(kind))
-    lines.push("{to_go}, at {pace} a day over {rounded(measured(recent), per_hour)} recent hours")
+    pace = rounded(gained(recent) * per_day, averaged(recent) * @unit(kind))
+    lines.push("{to_go}, at {pace} a day over {rounded(averaged(recent), per_hour)} recent hours")
     if gained(recent) == 0 {
       reasons.push("no estimate without recent progress")
       continue
     }
 
-    wait = (missing * measured(recent)).ceil_div(gained(recent))
+    wait = (missing * averaged(recent)).ceil_div(gained(recent))
     if wait > 365 * per_day { reasons.push("over a year away at the recent pace") }
     expected = max(expected, max(settled, @crop.sown * per_hour) + wait - 1)
   }
@@ -178,7 +186,7 @@ fn Model.daily_lines(self) -> List<Text> {
     cells = Kind.all.map(kind => {
       steps = @steps(kind, from, from + hours * per_hour)
       if measured(steps) == 0 { return Text("-") }
-      rounded(gained(steps), @unit(kind)) + if steps.has(:gap) { "*" } else { "" }
+      rounded(gained(steps), @unit(kind)) + if has_gap(steps) { "*" } else { "" }
     })
 
     lines.push("{date} {cells.join(" ")}")
