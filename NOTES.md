@@ -8,7 +8,6 @@
 - **Do several sensors make one line?** Taken as no: each has its own, and a planting follows one for temperature and one for light.
 - **While the clocks go back, is a row that repeats the last one a repeat, or a reading an hour later?** Without an offset there's no telling. Taken as an hour later, as an hourly logger would write it. So a logger that writes a row twice can have the rest of that hour moved, or be refused. Taking it as a repeat would give an hourly logger a false gap on a steady night.
 - **If a log never shows the clocks going back, which hour is a reading at a repeated time in?** Taken as the first, though rule 7 says not to guess. Refusing it would stop many sparse logs once a year.
-- **Is it dark while a light meter is silent overnight?** Taken as unknown, like any gap. So a meter that only logs for 12 hours of daylight gets twice the true light "a day", and an early estimate that's marked uncertain. Means could use only the days with no gap instead.
 - **May an estimate be dated before the report's end?** Taken as yes, if its sensor is behind another by no more than the gap limit. It could be held to the report's last day instead.
 
 ## Rules that must always hold
@@ -19,6 +18,8 @@
 5. Nothing from before I sowed counts toward a planting, and no time counts twice.
 6. A milestone is dated on the day when the last of its quotas was met, never earlier or later.
 7. A reading that can't be understood is refused with its line number, and never guessed at or skipped.
+8. A meter that's silent through its nights (as README.md defines them) gives the same light a day, and the same estimated date, as one that logs zero all through them, if the readings on either side are zero.
+9. A night adds nothing to any total, and a date that depends on light and comes after one is still marked as uncertain.
 
 ## Other rules
 - A sowing with no time starts when its day does. The report runs to the newest reading of any sensor, and never looks at today's date.
@@ -35,7 +36,8 @@
 - If a sensor's rows in a file begin in that repeated hour, they carry on from an earlier file whose rows stopped in it, unless that one's last row has a quantity that this file lacks, or this file's first repeats a reading. Otherwise they begin before the clocks went back. That's refused if another file has the sensor's rows in that hour, unless this file's own times go back.
 - A reading with a date and no time is at midnight. A row with no temperature and no light is ignored, whatever its time says.
 - A sowing at a time that the clocks showed twice means the first. One that they skipped is read as if they hadn't changed yet.
-- Daily means leave out the time that wasn't measured.
+- A period that lies wholly in nights has no mean, which is the exception to rule 8. Readings of zero do count as measured, and give a mean of 0.
+- A night before the sowing counts toward a pace whose recent days reach it. Like any gap before the sowing, it marks no date.
 - An estimate's pace is the mean over the last `recent days` × 24 hours, even if some were before the sowing. It runs on from the sensor's last reading, or from the report's end if the sensor has fallen into a gap, or from the sowing if that's later. The slowest quota decides.
 - There's no estimated date if an unmet quota has no recent readings or no recent progress, or would take over 365 days.
 - A date after the year 9999 is printed as 9999-12-31.

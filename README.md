@@ -74,6 +74,27 @@ A CSV file needs a `time` column, and `temperature` or `light` or both. Other co
 
 The exception is the hour that's repeated when the clocks go back. Times in it need an offset, or else their rows have to be oldest first. If a file begins in that hour, name it after the one that it follows, and you may be asked for an offset on its first row.
 
+## A light meter that sleeps at night
+
+A log can't show that a silence was dark, so one simple rule decides. A gap in the light readings is a night when all of these hold:
+
+- It runs from a light reading to that sensor's next, or from its last to the report's end. The wait for its first reading is never a night.
+- It lasts 18 hours or less of real time.
+- A midnight of the plan's zone (the start of a day) falls inside it, or on either end.
+
+The whole gap is judged, even where the sowing or the start of the recent days cuts it.
+
+A night counts as dark time in both means of light: the "a day" beside the total, and the pace of an estimate, whose "recent hours" include it. Only the part that's inside the mean's own period counts, and if nothing in that period was measured, nights alone give no mean. All other unmeasured time stays out of the means, and so does every gap in temperature.
+
+A night is still a gap in every other way. It adds no light, is counted on the `gaps` line, gets its `*` in `--daily`, and marks later dates as uncertain.
+
+The rule has limits:
+
+- Lamps that shine during such a night are missed.
+- A thermometer that's silent every night still gives a daytime pace.
+- A silence that's within your `gap limit` isn't a gap, and gets a straight line like any other. Keep the limit shorter than your nights.
+- If the report ends between dusk and midnight, that evening's silence isn't a night yet, so the means run high until it is.
+
 ## What's proved and what's tested
 
 The proofs are about the values that were read from your files, and the totals and times that are worked out from them. Turning text into those values, and the answers into text, is only tested.
@@ -87,9 +108,10 @@ The proofs are about the values that were read from your files, and the totals a
 | A planting's totals and quotas count from its sowing, and use the sensors that its plan chooses. Its choice is only refused if it names a sensor with no such readings, or leaves several open. Warmth is judged by its base, and chill by its own threshold. | Passing the plan's gap limit and the newest reading's time to this code is only tested. |
 | A milestone is reached exactly when all of its quotas are met, and is timed to the millisecond when the last one was. It's never met before one that's listed above it. | Turning that time into a date in your zone is only tested. |
 | A milestone is flagged as uncertain exactly when the readings that it needs have a gap between the sowing and then. For an estimate, it's between the sowing and the report's end. | Printing the flag, the count of gaps and the `*` of `--daily` is only tested. |
+| Only a gap is ever taken for a night, so a night adds nothing to a total, and makes later dates uncertain as any gap does. | Which gaps are nights, and counting them in the means, is only tested. |
 | The days of `--daily` cover the planting's time once, so before rounding they add up to its totals. | That they're cut at your midnights is only tested. |
 | What's left of a quota is the quota less the total, and no estimate is before the sowing. | The pace and the estimated date are only tested. |
 
 The proofs cover the calls that return, so they don't rule out a crash. Sums are checked for overflow as the program runs, and damaged files are tested.
 
-Besides the examples, the tests draw whole greenhouses, with two sensors, two plantings and two overlapping files, in mixed scales and in five time zones, three of whose clocks change. Each planting's report has to be the same however it's written down, and has to match a slow model (src/model.tests) line for line. They also draw nights when the clocks go back, and cut each into every pair of files that covers it. A script runs a year of readings through the built program.
+Besides the examples, the tests draw whole greenhouses, with two sensors, two plantings and two overlapping files, in mixed scales and in five time zones, three of whose clocks change. Each planting's report has to be the same however it's written down, and has to match a slow model (src/model.tests) line for line. A drawn meter that sleeps at night has to give the same figures as one that logs zero. The tests also draw nights when the clocks go back, and cut each into every pair of files that covers it. A script runs a year of readings through the built program.

@@ -1,19 +1,13 @@
 // Estimates when a milestone will be reached, if the greenhouse keeps the pace of its recent days.
 import ./fraction { Fraction, subtracting_is_exact }
-import ./growth { Growth }
+import ./growth { Growth, Mean }
 import ./milestones { follows_gap, has_gained, is_met_by }
 import ./plan { Milestone, Need, Quota, RecentDays }
 import ./series { Instant, Span, ms_per_day }
 
-// What's missing from one quota. `daily_pace` is a mean over `time_measured` milliseconds, and is
-// supposed to hold from `resumes` on.
-pub data Shortfall {
-  need: Need,
-  amount: Fraction,
-  daily_pace: Fraction?,
-  time_measured: Fraction,
-  resumes: Instant,
-} where amount.is_positive()
+// What's missing from one quota. `pace` is supposed to hold from `resumes` on.
+pub data Shortfall { need: Need, amount: Fraction, pace: Mean?, resumes: Instant }
+  where amount.is_positive()
 
 pub table NoDate | reason: Str {
   no_readings    | "no estimate without recent readings"
@@ -42,14 +36,12 @@ fn shortfall(growth: Growth, quota: Quota, recent_days: RecentDays) -> Shortfall
   proof subtracting_is_exact(quota.amount, total, gained, amount)
   if not amount.is_positive() { return none }
 
-  series = growth.source(quota.need).series
-  settled = series.settled_until(growth.span.end)
+  settled = growth.source(quota.need).series.settled_until(growth.span.end)
   recent = Span { start: settled - recent_days * ms_per_day, end: settled }
   Shortfall {
     need: quota.need,
     amount,
-    daily_pace: growth.daily_mean(quota.need, recent),
-    time_measured: series.total(:time_measured, recent),
+    pace: growth.daily_mean(quota.need, recent),
     resumes: max(settled, growth.span.start),
   }
 }
@@ -58,7 +50,7 @@ fn shortfall(growth: Growth, quota: Quota, recent_days: RecentDays) -> Shortfall
 fn Shortfall.time_met(self) -> Instant {
   claim if succeeds { result >= @resumes }
 
-  pace = @daily_pace else fail NoDate.no_readings
+  pace = @pace?.per_day else fail NoDate.no_readings
   if not pace.is_positive() { fail NoDate.stalled }
 
   days = @amount.divided_by(pace)

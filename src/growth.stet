@@ -1,17 +1,21 @@
 // Pairs a planting with its sensors, and totals what they've measured since it was sown.
+import zone { Zone }
 import ./fraction { Fraction }
+import ./nights { nights }
 import ./plan { Need, Planting }
 import ./readings { Channel, Quantity, Readings, unnamed_sensor }
 import ./series { Instant, Series, Span, ms_per_day }
 
 pub data Source { channel: Channel, series: read Series }
 
-// `span` runs from the sowing to the newest reading of any sensor.
+// `span` runs from the sowing to the newest reading of any sensor. `nights` are the light meter's,
+// and include those before the sowing, since an estimate's pace may reach back to them.
 pub type Growth {
   pub readonly planting: read Planting,
   pub readonly span: Span,
   pub readonly temperature: Source,
   pub readonly light: Source,
+  nights: List<Span>,
 }
   claim @span.start == @planting.sown
 
@@ -101,7 +105,7 @@ fn find_source(planting: Planting, quantity: Quantity, readings: Readings) -> So
   Source { series: readings.channels.get(channel) else no_readings, channel }
 }
 
-pub fn Growth.new(planting: Planting, readings: Readings, latest: Instant) -> Growth {
+pub fn Growth.new(planting: Planting, readings: Readings, latest: Instant, clocks: Zone) -> Growth {
   claim if succeeds {
     result.planting == planting
       and result.span.end == latest
@@ -115,11 +119,14 @@ pub fn Growth.new(planting: Planting, readings: Readings, latest: Instant) -> Gr
       or has_none_to_follow(planting, :light, readings)
   }
 
+  temperature = find_source(planting, :temperature, readings)
+  light = find_source(planting, :light, readings)
   Growth {
     planting,
     span: Span { start: planting.sown, end: latest },
-    temperature: find_source(planting, :temperature, readings),
-    light: find_source(planting, :light, readings),
+    temperature,
+    light,
+    nights: nights(light.series, latest, clocks),
   }
 }
 
@@ -155,10 +162,20 @@ pub fn Growth.total_so_far(self, need: Need) -> Fraction {
   @total(need, @span)
 }
 
-// Time that wasn't measured is left out, so that a gap doesn't pass for a cold, dark spell. Returns
-// none if nothing in the span was measured.
-pub fn Growth.daily_mean(self, need: Need, span: Span) -> Fraction? {
+// An amount a day, taken over `time` milliseconds.
+pub data Mean { per_day: Fraction, time: Fraction }
+
+// A light meter's nights count as dark. Other time that wasn't measured is left out, so that a gap
+// doesn't pass for a cold, dark spell. Returns none if nothing in the span was measured.
+pub fn Growth.daily_mean(self, need: Need, span: Span) -> Mean? {
   measured = @source(need).series.total(:time_measured, span)
   if not measured.is_positive() { return none }
-  @total(need, span).times(ms_per_day).divided_by(measured)
+
+  dark = match need {
+    :warmth | :chill => 0
+    :light => @nights.sum(night => span.overlap(night.start, night.end)?.length() else 0)
+  }
+
+  time = measured.plus(Fraction(dark))
+  Mean { per_day: @total(need, span).times(ms_per_day).divided_by(time), time }
 }

@@ -21,7 +21,7 @@ fn total_row(growth: Growth, need: Need, style: Style) -> List<Text> {
   total = match need {
     :warmth => "{amount} above {growth.planting.base.written}"
     :chill => "{amount} below {growth.planting.chill_below.written}"
-    :light => "{amount}, {style.number(need, mean)} a day"
+    :light => "{amount}, {style.number(need, mean.per_day)} a day"
   }
 
   sensor = growth.source(need).channel.sensor
@@ -49,8 +49,8 @@ fn marked_date(at: Instant, is_uncertain: Bool, style: Style) -> Text {
 fn shortfall_text(missing: Shortfall, style: Style) -> Text {
   // Rounding up keeps an unmet quota from showing 0.0 to go.
   to_go = "{style.amount(missing.need, missing.amount, :ceiling)} to go"
-  pace = missing.daily_pace else return to_go
-  "{to_go}, at {style.number(missing.need, pace)} a day over {hours(missing.time_measured)} recent hours"
+  pace = missing.pace else return to_go
+  "{to_go}, at {style.number(missing.need, pace.per_day)} a day over {hours(pace.time)} recent hours"
 }
 
 fn estimate_rows(name: Str, next: Estimate, style: Style) -> List<List<Text>> {
@@ -86,7 +86,7 @@ fn planting_report(growth: Growth, recent_days: RecentDays, style: Style) -> Tex
 pub fn report(plan: Plan, readings: Readings, latest: Instant, style: Style) -> Text {
   var text = "Readings through {style.clocks.format("%F %H:%M %Z", Moment.from_ms(latest))}\n"
   for planting in plan.plantings {
-    growth = Growth(planting, readings, latest)
+    growth = Growth(planting, readings, latest, plan.clocks)
     text.add("\n" + planting_report(growth, plan.recent_days, style))
     if style.lists_days { text.add(daily_table(growth, style)) }
   }

@@ -20,7 +20,7 @@ pub data Span { start: Instant, end: Instant }
 
 pub fn Span.length(self) -> Int { max(@end - @start, 0) }
 
-fn Span.overlap(self, start: Instant, end: Instant) -> Span? {
+pub fn Span.overlap(self, start: Instant, end: Instant) -> Span? {
   shared_part = Span { start: max(@start, start), end: min(@end, end) }
   if shared_part.length() > 0 { shared_part } else { none }
 }
