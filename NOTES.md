@@ -1,14 +1,7 @@
 # Notes
 
 ## Open questions about the spec
-- **Does warmth count before a cold quota is met?** The spec totals everything "from its sowing date", so it does. The milestone still waits for the cold.
-- **Are milestones stages in order?** Taken as yes: one is never reached before those listed above it.
-- **Is a temperature exactly at the chill threshold cold?** Taken as no: it has to be below.
-- **Does a gap in the light readings put a warmth milestone in doubt?** Taken as no: a date is only marked for a gap in the readings that it depends on.
-- **Do several sensors make one line?** Taken as no: each has its own, and a planting follows one for temperature and one for light.
-- **While the clocks go back, is a row that repeats the last one a repeat, or a reading an hour later?** Without an offset there's no telling. Taken as an hour later, as an hourly logger would write it. So a logger that writes a row twice can have the rest of that hour moved, or be refused. Taking it as a repeat would give an hourly logger a false gap on a steady night.
-- **If a log never shows the clocks going back, which hour is a reading at a repeated time in?** Taken as the first, though rule 7 says not to guess. Refusing it would stop many sparse logs once a year.
-- **May an estimate be dated before the report's end?** Taken as yes, if its sensor is behind another by no more than the gap limit. It could be held to the report's last day instead.
+None.
 
 ## Rules that must always hold
 1. The same temperatures give me exactly the same totals, in Celsius or in Fahrenheit.
@@ -22,6 +15,11 @@
 9. A night adds nothing to any total, and a date that depends on light and comes after one is still marked as uncertain.
 
 ## Other rules
+- Warmth counts from the sowing, even before a cold quota is met. The milestone still waits for the cold.
+- Milestones are stages in order: one is never reached before those listed above it.
+- A temperature exactly at the chill threshold isn't cold.
+- A date is marked only for a gap in the readings that it depends on.
+- Each sensor has its own line. A planting follows one for temperature and one for light.
 - A sowing with no time starts when its day does. The report runs to the newest reading of any sensor, and never looks at today's date.
 - The wait from the sowing to a sensor's first reading adds nothing, and nor does the one from its last to the end of the report. Each is a gap if it's longer than the limit.
 - A gap is judged by its whole length, even if the sowing or a milestone falls inside it.
@@ -34,10 +32,12 @@
 - Sensor names ignore case. Rows that name none come from the sensor `unnamed`. A plan that names a sensor with no readings, or leaves a choice of sensors open, is refused.
 - A reading at a local time that the clocks skipped is refused. A time that they showed twice means the first of the two that's after the sensor's previous row in that file. It's refused if neither is, or if the sensor's next row there is earlier. A row of light may share its time with the row of temperature before it, or the other way round.
 - If a sensor's rows in a file begin in that repeated hour, they carry on from an earlier file whose rows stopped in it, unless that one's last row has a quantity that this file lacks, or this file's first repeats a reading. Otherwise they begin before the clocks went back. That's refused if another file has the sensor's rows in that hour, unless this file's own times go back.
+- While the clocks go back, a row with no offset that repeats the last is an hour later. A log that never shows them going back is in the first of the two hours. Rule 7 doesn't count either as a guess.
 - A reading with a date and no time is at midnight. A row with no temperature and no light is ignored, whatever its time says.
 - A sowing at a time that the clocks showed twice means the first. One that they skipped is read as if they hadn't changed yet.
 - A period that lies wholly in nights has no mean, which is the exception to rule 8. Readings of zero do count as measured, and give a mean of 0.
 - A night before the sowing counts toward a pace whose recent days reach it. Like any gap before the sowing, it marks no date.
 - An estimate's pace is the mean over the last `recent days` × 24 hours, even if some were before the sowing. It runs on from the sensor's last reading, or from the report's end if the sensor has fallen into a gap, or from the sowing if that's later. The slowest quota decides.
+- An estimate may be dated before the report's end when its sensor lags another, by no more than the gap limit.
 - There's no estimated date if an unmet quota has no recent readings or no recent progress, or would take over 365 days.
 - A date after the year 9999 is printed as 9999-12-31.

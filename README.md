@@ -74,6 +74,11 @@ A CSV file needs a `time` column, and `temperature` or `light` or both. Other co
 
 The exception is the hour that's repeated when the clocks go back. Times in it need an offset, or else their rows have to be oldest first. If a file begins in that hour, name it after the one that it follows, and you may be asked for an offset on its first row.
 
+Without an offset, that hour has two limits. An offset avoids both.
+
+- A row that repeats the last is taken as an hour later, as an hourly logger would write it. So a logger that writes a row twice can have the rest of that hour moved, or be refused.
+- A log that never shows the clocks going back is taken to be in the first of the two hours.
+
 ## A light meter that sleeps at night
 
 A log can't show that a silence was dark, so one simple rule decides. A gap in the light readings is a night when all of these hold:

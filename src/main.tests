@@ -248,6 +248,17 @@ test "a sensor that's merely slower than another isn't estimated late" with scen
     == "next A around 2026-03-03"
 }
 
+test "an estimate may be before the report's end when its sensor lags" with scenarios {
+  rows = ["01 00:00,34C,", "01 12:00,34C,", "01 18:00,34C,", "02 05:00,,0lux"]
+  expect progress("milestone A: 19 C-days", rows)[0] == "next A around 2026-03-01"
+}
+
+test "a date after the year 9999 is printed as its last day" with scenarios {
+  plan_text = pea.replace("2026-03-01", "9999-12-30") + "milestone A: 100 C-days"
+  log = "time,temperature\n9999-12-30 00:00,20C\n9999-12-30 12:00,20C"
+  expect warmth(plan_text, log).stdout.contains("A around 9999-12-31\n")
+}
+
 test "an estimate that can't be made says why" with scenarios {
   expect after_warm_day("milestone A: 9 chill-hours")[0]
     == "next A: no estimate without recent progress"

@@ -52,6 +52,15 @@ test "a repeated time follows the sensor's previous row, whichever readings that
   expect utc_times(log, :light) == "23:10 01:10"
 }
 
+test "while the clocks go back, a row that repeats the last is an hour later" {
+  expect utc_times(long_night(["00:40,1C,", "01:10,1C,", "01:10,1C,", "01:40,1C,"]))
+    == "23:40 00:10 01:10 01:40"
+}
+
+test "a log that never shows the clocks going back is in the first of the two hours" {
+  expect utc_times(long_night(["00:40,1C,", "01:30,1C,", "02:20,1C,"])) == "23:40 00:30 02:20"
+}
+
 test "temperature and light may have their own rows while the clocks go back" {
   log = each(
     long_night(["01:10,1C,", "01:10,,1lux", "01:10,1C,", "01:10,,1lux"]),
