@@ -13,16 +13,22 @@ None.
 7. A reading that can't be understood is refused with its line number, and never guessed at or skipped.
 8. A meter that's silent through its nights (as README.md defines them) gives the same light a day, and the same estimated date, as one that logs zero all through them, if the readings on either side are zero.
 9. A night adds nothing to any total, and a date that depends on light and comes after one is still marked as uncertain.
+10. Each moment counts once, from the sensors where the planting then stood: its totals are exactly the sum of its stays, and a gap wholly outside them marks no date.
+11. A move that keeps both sensors changes no figure, date or mark.
+12. A planned move changes no total, and no milestone that's reached.
 
 ## Other rules
 - Warmth counts from the sowing, even before a cold quota is met. The milestone still waits for the cold.
 - Milestones are stages in order: one is never reached before those listed above it.
 - A temperature exactly at the chill threshold isn't cold.
 - A date is marked only for a gap in the readings that it depends on.
-- Each sensor has its own line. A planting follows one for temperature and one for light.
+- Each sensor has its own line. At any time, a planting follows one for temperature and one for light.
+- A move's time ends at its first ` to `, and its sensor's name at the first comma that's followed by `light `. Both words ignore case, and any other comma is part of a name.
+- A move to the sensor that a planting is already at still takes that sensor's light, if it has any and the move names no meter.
+- A total's brackets are left out if it's "not measured", or if its only stay so far is with the sensor `unnamed`.
 - A sowing with no time starts when its day does. The report runs to the newest reading of any sensor, and never looks at today's date.
-- The wait from the sowing to a sensor's first reading adds nothing, and nor does the one from its last to the end of the report. Each is a gap if it's longer than the limit.
-- A gap is judged by its whole length, even if the sowing or a milestone falls inside it.
+- The wait from a stay's start to its sensor's first reading adds nothing, and nor does the one from its last to the stay's end, or to the report's if that's sooner. Each is a gap if it's longer than the limit by itself, even where two of them meet at a move.
+- A gap is judged by its whole length, even if the sowing, a move or a milestone falls inside it.
 - A quota that's met on the stroke of midnight belongs to the day that just ended.
 - A milestone that asks for less of something than an earlier one is refused, since its quota was probably meant to count from that one.
 - Temperatures are kept to 0.00001 °F, which holds four decimals of Celsius exactly, light to 0.01 lux and times to the millisecond. Finer digits of a reading are rounded after conversion, so both scales round alike.
@@ -34,10 +40,12 @@ None.
 - If a sensor's rows in a file begin in that repeated hour, they carry on from an earlier file whose rows stopped in it, unless that one's last row has a quantity that this file lacks, or this file's first repeats a reading. Otherwise they begin before the clocks went back. That's refused if another file has the sensor's rows in that hour, unless this file's own times go back.
 - While the clocks go back, a row with no offset that repeats the last is an hour later. A log that never shows them going back is in the first of the two hours. Rule 7 doesn't count either as a guess.
 - A reading with a date and no time is at midnight. A row with no temperature and no light is ignored, whatever its time says.
-- A sowing at a time that the clocks showed twice means the first. One that they skipped is read as if they hadn't changed yet.
+- A sowing or a move at a time that the clocks showed twice means the first. One that they skipped is read as if they hadn't changed yet.
 - A period that lies wholly in nights has no mean, which is the exception to rule 8. Readings of zero do count as measured, and give a mean of 0.
-- A night before the sowing counts toward a pace whose recent days reach it. Like any gap before the sowing, it marks no date.
-- An estimate's pace is the mean over the last `recent days` × 24 hours, even if some were before the sowing. It runs on from the sensor's last reading, or from the report's end if the sensor has fallen into a gap, or from the sowing if that's later. The slowest quota decides.
+- A night outside a planting's stays counts toward a pace whose recent days reach it. Like any gap outside them, it marks no date.
+- A sensor's pace is its mean over its last `recent days` × 24 hours, whether or not the planting was there. A quota runs on from the present sensor's last reading, or from the report's end if that sensor has fallen into a gap, or from the stay's start if that's later. The slowest quota decides.
+- Until a planting is sown, its present sensors are those of its first place.
+- A quota that would be met on the stroke of a planned move doesn't come to the next stay.
 - An estimate may be dated before the report's end when its sensor lags another, by no more than the gap limit.
-- There's no estimated date if an unmet quota has no recent readings or no recent progress, or would take over 365 days.
+- There's no estimated date if an unmet quota comes to a sensor with no recent readings, or has no recent progress in its last stay, or else would take over 365 days from when it runs on, waiting included. It comes to every stay that begins while it's unmet, even one that's over a year away.
 - A date after the year 9999 is printed as 9999-12-31.
