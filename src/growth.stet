@@ -8,14 +8,13 @@ import ./series { Instant, Series, Span, ms_per_day }
 
 pub data Source { channel: Channel, series: read Series }
 
-// `span` runs from the sowing to the newest reading of any sensor. `nights` are the light meter's,
-// and include those before the sowing, since an estimate's pace may reach back to them.
+// `span` runs from the sowing to the newest reading of any sensor.
 pub type Growth {
   pub readonly planting: read Planting,
   pub readonly span: Span,
   pub readonly temperature: Source,
   pub readonly light: Source,
-  nights: List<Span>,
+  clocks: read Zone,
 }
   claim @span.start == @planting.sown
 
@@ -121,13 +120,7 @@ pub fn Growth.new(planting: Planting, readings: Readings, latest: Instant, clock
 
   temperature = find_source(planting, :temperature, readings)
   light = find_source(planting, :light, readings)
-  Growth {
-    planting,
-    span: Span { start: planting.sown, end: latest },
-    temperature,
-    light,
-    nights: nights(light.series, latest, clocks),
-  }
+  Growth { planting, span: Span { start: planting.sown, end: latest }, temperature, light, clocks }
 }
 
 pub fn Growth.source(self, need: Need) -> read Source {
@@ -173,7 +166,8 @@ pub fn Growth.daily_mean(self, need: Need, span: Span) -> Mean? {
 
   dark = match need {
     :warmth | :chill => 0
-    :light => @nights.sum(night => span.overlap(night.start, night.end)?.length() else 0)
+    :light => nights(@light.series, span, @clocks)
+      .sum(night => span.overlap(night.start, night.end)?.length() else 0)
   }
 
   time = measured.plus(Fraction(dark))

@@ -13,19 +13,24 @@ fn has_midnight(gap: Span, clocks: Zone) -> Bool {
     .any(day => gap.start <= clocks.start_of_day(day).ms() <= gap.end)
 }
 
-// The meter's nights up to the report's end, each of them whole.
-pub fn nights(meter: Series, latest: Instant, clocks: Zone) -> List<Span> {
-  // Whenever a planting was sown, a night since then is a gap to it. So the night adds nothing to
-  // its totals, and makes its later dates uncertain.
+// The meter's nights that reach into the span, each of them whole. The silence after its last
+// reading is judged as far as the span's end.
+pub fn nights(meter: Series, span: Span, clocks: Zone) -> List<Span> {
+  // A night's part of the span is a gap. So it adds nothing to a planting's totals, and makes its
+  // later dates uncertain.
   claim every night in result {
-    every sown: Instant {
-      every at in max(night.start, sown)..night.end {
-        meter.is_in_gap(Span { start: sown, end: latest }, at)
-      }
-    }
+    every at in max(night.start, span.start)..min(night.end, span.end) { meter.is_in_gap(span, at) }
   }
 
-  first = meter.points.first() else return []
-  meter.gaps(Span { start: first.at, end: latest })
-    .filter(gap => gap.length() <= longest_night and has_midnight(gap, clocks))
+  if meter.points.is_empty() or span.length() == 0 { return [] }
+
+  // Reaching out to the readings on either side keeps the span from cutting a gap short.
+  first_after_start = meter.points.partition_point(point => point.at <= span.start)
+  first_from_end = meter.points.partition_point(point => point.at < span.end)
+  widened = Span {
+    start: meter.points[max(first_after_start - 1, 0)].at,
+    end: meter.points.get(first_from_end)?.at else span.end,
+  }
+
+  meter.gaps(widened).filter(gap => gap.length() <= longest_night and has_midnight(gap, clocks))
 }

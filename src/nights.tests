@@ -11,7 +11,7 @@ fn is_night(zone_name: Str, from: Str, to: Str) -> Bool {
   var points: List<Point> = [Point { at: start, level: 0 }]
   if each(false, true) { points.push(Point { at: end, level: 0 }) }
 
-  found = nights(Series { points, gap_limit: ms_per_hour }, end, clocks)
+  found = nights(Series { points, gap_limit: ms_per_hour }, Span { start, end }, clocks)
   expect found.is_empty() or found == [Span { start, end }]
   not found.is_empty()
 }
@@ -44,4 +44,29 @@ test "a night may end on the date that it began, or two dates later" {
 test "the calendar's last day has its own midnight" {
   expect is_night("UTC", "9999-12-31T00:00:00Z", "9999-12-31T06:00:00Z")
   expect not is_night("UTC", "9999-12-31T18:00:00Z", "9999-12-31T23:00:00Z")
+}
+
+// All of these times are hours since a midnight.
+fn nights_between(readings: [Int], start: Int, end: Int) -> List<(Int, Int)> {
+  points = readings.map(hour => Point { at: hour * ms_per_hour, level: 0 })
+  span = Span { start: start * ms_per_hour, end: end * ms_per_hour }
+  clocks = tzdata.load("UTC") else panic("that's a zone")
+  nights(Series { points, gap_limit: ms_per_hour }, span, clocks)
+    .map(night => (night.start / ms_per_hour, night.end / ms_per_hour))
+}
+
+test "a gap between readings is judged whole, wherever a span cuts it" {
+  expect nights_between([18, 30, 42, 54], 19, 20) == [(18, 30)]
+  expect nights_between([18, 30, 42, 54], 29, 43) == [(18, 30), (42, 54)]
+  expect nights_between([18, 30, 42, 54], 30, 42).is_empty()
+  expect nights_between([18, 37], 20, 30).is_empty()
+}
+
+test "the silence after the last reading is judged as far as the span's end" {
+  expect nights_between([18], 20, 30) == [(18, 30)]
+  expect nights_between([18], 20, each(23, 37)).is_empty()
+}
+
+test "the wait for the first reading is no night in any span" {
+  expect nights_between([30], 20, each(26, 30)).is_empty()
 }

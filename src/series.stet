@@ -155,7 +155,8 @@ pub fn Series.gaps(self, span: Span) -> List<Span> {
 
   var gaps = List<Span>()
   if @gap(span.start, @points[0].at, span) is some(gap) { gaps.push(gap) }
-  for i in 1..@points.size {
+  first_after_start = @points.partition_point(point => point.at <= span.start)
+  for i in max(first_after_start, 1)..@points.size {
     invariant every at: Int {
       any_has(gaps, at)
         == (span.start <= at < span.end
@@ -163,6 +164,7 @@ pub fn Series.gaps(self, span: Span) -> List<Span> {
             or any k in 1..i { @misses(@points[k - 1].at, @points[k].at, at) }))
     }
 
+    if @points[i - 1].at >= span.end { break }
     if @gap(@points[i - 1].at, @points[i].at, span) is some(gap) { gaps.push(gap) }
   }
 
