@@ -4,6 +4,7 @@ import unicode
 import ./growth { Growth }
 import ./plan { Need }
 import ./series { Span }
+import ./stays { totals_add_up }
 import ./style { Style }
 
 // A day isn't 24 hours long when the clocks change, and a span's first and last may be partial.
@@ -65,18 +66,12 @@ pub proof fn days_add_up(
 
   if days.last() is some((_, last)) {
     days_add_up(growth, need, days[..days.size - 1], start, last.start)
-    series.totals_add_up(
-      growth.source(need).series,
-      growth.planting.measure(need),
-      start,
-      last.start,
-      end,
-    )
+    totals_add_up(growth.source(need), growth.planting.measure(need), start, last.start, end)
   }
 }
 
 fn cell(growth: Growth, need: Need, day: Span, gaps: [Span], style: Style) -> Text {
-  if not growth.source(need).series.total(:time_measured, day).is_positive() { return "- " }
+  if not growth.source(need).total(:time_measured, day).is_positive() { return "- " }
 
   next_gap = gaps.get(gaps.partition_point(gap => gap.end <= day.start))
   mark = if next_gap is some(gap) and gap.start < day.end { "*" } else { " " }
@@ -87,7 +82,7 @@ pub fn daily_table(growth: Growth, style: Style) -> Text {
   days = days_of(growth.span, style)
   if days.is_empty() { return "" }
 
-  columns = Need.all.map(need => (need, growth.source(need).series.gaps(growth.span)))
+  columns = Need.all.map(need => (need, growth.source(need).gaps()))
   var rows: List<List<Text>> = [["  day"] + Need.all.map(need => "{style.unit(need).label} ")]
   for (date, day) in days {
     rows.push(["  {date}"] + columns.map(((need, gaps)) => cell(growth, need, day, gaps, style)))

@@ -4,6 +4,7 @@ import ./growth { Growth, Mean }
 import ./milestones { follows_gap, has_gained, is_met_by }
 import ./plan { Milestone, Need, Quota, RecentDays }
 import ./series { Instant, Span, ms_per_day }
+import ./stays { Source, Stay }
 
 // What's missing from one quota. `pace` is supposed to hold from `resumes` on.
 pub data Shortfall { need: Need, amount: Fraction, pace: Mean?, resumes: Instant }
@@ -36,12 +37,13 @@ fn shortfall(growth: Growth, quota: Quota, recent_days: RecentDays) -> Shortfall
   proof subtracting_is_exact(quota.amount, total, gained, amount)
   if not amount.is_positive() { return none }
 
-  settled = growth.source(quota.need).series.settled_until(growth.span.end)
+  stay = growth.source(quota.need).last_stay()
+  settled = stay.series.settled_until(growth.span.end)
   recent = Span { start: settled - recent_days * ms_per_day, end: settled }
   Shortfall {
     need: quota.need,
     amount,
-    pace: growth.daily_mean(quota.need, recent),
+    pace: growth.daily_mean(quota.need, Source(Stay { ..stay, span: recent })),
     resumes: max(settled, growth.span.start),
   }
 }
@@ -74,9 +76,7 @@ pub fn estimate(growth: Growth, milestone: Milestone, recent_days: RecentDays) -
 
   // An estimate is uncertain exactly when there has been a gap since the sowing.
   claim result.is_uncertain == any quota in milestone.quotas {
-    any at in growth.span.start..growth.span.end {
-      growth.source(quota.need).series.is_in_gap(growth.span, at)
-    }
+    any at in growth.span.start..growth.span.end { growth.source(quota.need).is_in_gap(at) }
   }
 
   shortfalls = milestone.quotas.filter_map(quota => shortfall(growth, quota, recent_days))

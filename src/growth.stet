@@ -5,8 +5,7 @@ import ./nights { nights }
 import ./plan { Need, Planting }
 import ./readings { Channel, Quantity, Readings, unnamed_sensor }
 import ./series { Instant, Series, Span, ms_per_day }
-
-pub data Source { channel: Channel, series: read Series }
+import ./stays { Source, Stay }
 
 // `span` runs from the sowing to the newest reading of any sensor.
 pub type Growth {
@@ -16,7 +15,7 @@ pub type Growth {
   pub readonly light: Source,
   clocks: read Zone,
 }
-  claim @span.start == @planting.sown
+  claim @span.start == @planting.sown and @temperature.span == @span and @light.span == @span
 
 // Nothing is known of a quantity that no sensor reports, so all of its time is one gap.
 const no_readings = Series { points: [], gap_limit: 1 }
@@ -54,13 +53,12 @@ spec fn has_none_to_follow(planting: Planting, quantity: Quantity, readings: Rea
 }
 
 // This has the readings of the sensor that the planting should follow, and no others.
-spec fn Source.is_for(self, planting: Planting, quantity: Quantity, readings: Readings) -> Bool {
-  @channel.quantity == quantity
-    and should_follow(planting, quantity, readings, @channel.sensor)
-    and if readings.channels.get(@channel) is some(series) {
-      @series == series
+spec fn is_for(stay: Stay, planting: Planting, quantity: Quantity, readings: Readings) -> Bool {
+  should_follow(planting, quantity, readings, stay.sensor)
+    and if readings.channels.get(Channel { sensor: stay.sensor, quantity }) is some(series) {
+      stay.series == series
     } else {
-      @series.points.size == 0
+      stay.series.points.size == 0
     }
 }
 
@@ -96,20 +94,26 @@ fn choose_sensor(planting: Planting, quantity: Quantity, readings: Readings) -> 
   )
 }
 
-fn find_source(planting: Planting, quantity: Quantity, readings: Readings) -> Source {
-  claim if succeeds { result.is_for(planting, quantity, readings) }
+fn find_source(
+  planting: Planting,
+  quantity: Quantity,
+  readings: Readings,
+  latest: Instant,
+) -> Source {
+  claim if succeeds { is_for(result.stays[0], planting, quantity, readings) }
   claim if fails { has_none_to_follow(planting, quantity, readings) }
 
-  channel = Channel { sensor: choose_sensor(planting, quantity, readings), quantity }
-  Source { series: readings.channels.get(channel) else no_readings, channel }
+  sensor = choose_sensor(planting, quantity, readings)
+  series = readings.channels.get(Channel { sensor, quantity }) else no_readings
+  Source(Stay { sensor, series, span: Span { start: planting.sown, end: latest } })
 }
 
 pub fn Growth.new(planting: Planting, readings: Readings, latest: Instant, clocks: Zone) -> Growth {
   claim if succeeds {
     result.planting == planting
       and result.span.end == latest
-      and result.temperature.is_for(planting, :temperature, readings)
-      and result.light.is_for(planting, :light, readings)
+      and is_for(result.temperature.stays[0], planting, :temperature, readings)
+      and is_for(result.light.stays[0], planting, :light, readings)
   }
 
   // A planting is only refused if its plan and the defaults leave it without a sensor.
@@ -118,8 +122,8 @@ pub fn Growth.new(planting: Planting, readings: Readings, latest: Instant, clock
       or has_none_to_follow(planting, :light, readings)
   }
 
-  temperature = find_source(planting, :temperature, readings)
-  light = find_source(planting, :light, readings)
+  temperature = find_source(planting, :temperature, readings, latest)
+  light = find_source(planting, :light, readings, latest)
   Growth { planting, span: Span { start: planting.sown, end: latest }, temperature, light, clocks }
 }
 
@@ -135,9 +139,9 @@ pub fn Growth.source(self, need: Need) -> read Source {
 // What the planting should gain from `start` to `end`, in grains.
 pub spec fn Growth.exact_total(self, need: Need, start: Int, end: Int) -> Int {
   match need {
-    :warmth => @temperature.series.exact_total(:warmth_above(@planting.base.level), start, end)
-    :chill => @temperature.series.exact_total(:time_below(@planting.chill_below.level), start, end)
-    :light => @light.series.exact_total(:light, start, end)
+    :warmth => @temperature.exact_total(:warmth_above(@planting.base.level), start, end)
+    :chill => @temperature.exact_total(:time_below(@planting.chill_below.level), start, end)
+    :light => @light.exact_total(:light, start, end)
   }
 }
 
@@ -145,7 +149,7 @@ pub fn Growth.total(self, need: Need, span: Span) -> Fraction {
   // Each need is judged by its own sensor and threshold.
   claim result.is_exactly(@exact_total(need, span.start, span.end))
 
-  @source(need).series.total(@planting.measure(need), span)
+  @source(need).total(@planting.measure(need), span)
 }
 
 pub fn Growth.total_so_far(self, need: Need) -> Fraction {
@@ -159,17 +163,22 @@ pub fn Growth.total_so_far(self, need: Need) -> Fraction {
 pub data Mean { per_day: Fraction, time: Fraction }
 
 // A light meter's nights count as dark. Other time that wasn't measured is left out, so that a gap
-// doesn't pass for a cold, dark spell. Returns none if nothing in the span was measured.
-pub fn Growth.daily_mean(self, need: Need, span: Span) -> Mean? {
-  measured = @source(need).series.total(:time_measured, span)
+// doesn't pass for a cold, dark spell. Returns none if nothing in any of the stays was measured.
+pub fn Growth.daily_mean(self, need: Need, source: Source) -> Mean? {
+  measured = source.total(:time_measured, source.span)
   if not measured.is_positive() { return none }
 
   dark = match need {
     :warmth | :chill => 0
-    :light => nights(@light.series, span, @clocks)
-      .sum(night => span.overlap(night.start, night.end)?.length() else 0)
+    :light => source.stays.sum(stay => dark_time(stay, @clocks))
   }
 
   time = measured.plus(Fraction(dark))
-  Mean { per_day: @total(need, span).times(ms_per_day).divided_by(time), time }
+  total = source.total(@planting.measure(need), source.span)
+  Mean { per_day: total.times(ms_per_day).divided_by(time), time }
+}
+
+fn dark_time(stay: Stay, clocks: Zone) -> Int {
+  nights(stay.series, stay.span, clocks)
+    .sum(night => stay.span.overlap(night.start, night.end)?.length() else 0)
 }

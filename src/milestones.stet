@@ -2,38 +2,39 @@
 import ./fraction { Fraction, comparing_is_exact, subtracting_is_exact }
 import ./growth { Growth }
 import ./plan { Milestone, Quota, are_stages }
-import ./series { Instant, Measure, Series, Span, totals_add_up }
+import ./series { Instant, Measure, Span }
+import ./stays { Source, totals_add_up }
 
 // Returns the millisecond during which the total since the span's start got to `amount`. So a quota
 // that's met on the stroke of midnight belongs to the day that earned it.
-fn time_met(series: Series, measure: Measure, span: Span, amount: Fraction) -> Instant? {
+fn time_met(source: Source, measure: Measure, span: Span, amount: Fraction) -> Instant? {
   require amount.is_positive()
 
-  claim (result is none) == (series.exact_total(measure, span.start, span.end) < amount.grains())
+  claim (result is none) == (source.exact_total(measure, span.start, span.end) < amount.grains())
   claim if result is some(at) {
     span.start <= at < span.end
-      and series.exact_total(measure, span.start, at)
+      and source.exact_total(measure, span.start, at)
         < amount.grains()
-        <= series.exact_total(measure, span.start, at + 1)
+        <= source.exact_total(measure, span.start, at + 1)
   }
 
-  total = series.total(measure, span)
-  proof comparing_is_exact(total, series.exact_total(measure, span.start, span.end), amount)
+  total = source.total(measure, span)
+  proof comparing_is_exact(total, source.exact_total(measure, span.start, span.end), amount)
   if total.compare(amount) < 0 { return none }
 
-  // Each step totals half of what's left, so the whole search reads the series about once.
+  // Each step totals half of what's left, so the whole search goes through the readings about once.
   var candidates = span, remaining = amount
   while candidates.length() > 1 {
-    spec earlier = series.exact_total(measure, span.start, candidates.start)
+    spec earlier = source.exact_total(measure, span.start, candidates.start)
 
     invariant span.start <= candidates.start < candidates.end <= span.end
-    invariant earlier < amount.grains() <= series.exact_total(measure, span.start, candidates.end)
+    invariant earlier < amount.grains() <= source.exact_total(measure, span.start, candidates.end)
     invariant remaining.grains() == amount.grains() - earlier
 
     first_half = Span { ..candidates, end: candidates.start + candidates.length() / 2 }
-    gained = series.total(measure, first_half)
-    spec grains = series.exact_total(measure, first_half.start, first_half.end)
-    proof totals_add_up(series, measure, span.start, first_half.start, first_half.end)
+    gained = source.total(measure, first_half)
+    spec grains = source.exact_total(measure, first_half.start, first_half.end)
+    proof totals_add_up(source, measure, span.start, first_half.start, first_half.end)
     proof comparing_is_exact(gained, grains, remaining)
     if gained.compare(remaining) >= 0 {
       candidates = first_half
@@ -54,10 +55,10 @@ pub data Reached { at: Instant, is_uncertain: Bool }
 // needs.
 pub fn follows_gap(growth: Growth, milestone: Milestone, end: Instant) -> Bool {
   claim result == any quota in milestone.quotas {
-    any at in growth.span.start..end { growth.source(quota.need).series.is_in_gap(growth.span, at) }
+    any at in growth.span.start..end { growth.source(quota.need).is_in_gap(at) }
   }
 
-  milestone.quotas.any(quota => growth.source(quota.need).series.has_gap_before(growth.span, end))
+  milestone.quotas.any(quota => growth.source(quota.need).has_gap_before(end))
 }
 
 // The planting has gained all of the milestone's quotas between its sowing and `end`.
@@ -76,14 +77,14 @@ fn time_gained(growth: Growth, quota: Quota) -> Instant? {
       and every end: Int { has_gained(growth, quota, end) == (end > at) }
   }
 
-  series = growth.source(quota.need).series
+  source = growth.source(quota.need)
   measure = growth.planting.measure(quota.need)
-  at = try time_met(series, measure, growth.span, quota.amount)
+  at = try time_met(source, measure, growth.span, quota.amount)
   prove every end: Int { has_gained(growth, quota, end) == (end > at) } by {
     if end > at {
-      totals_add_up(series, measure, growth.span.start, at + 1, end)
+      totals_add_up(source, measure, growth.span.start, at + 1, end)
     } else if end > growth.span.start {
-      totals_add_up(series, measure, growth.span.start, end, at)
+      totals_add_up(source, measure, growth.span.start, end, at)
     }
   }
 
@@ -105,9 +106,7 @@ pub fn reached(growth: Growth, milestone: Milestone) -> Reached? {
   // A date is uncertain exactly when a gap came before it.
   claim if result is some(found) {
     found.is_uncertain == any quota in milestone.quotas {
-      any at in growth.span.start..found.at {
-        growth.source(quota.need).series.is_in_gap(growth.span, at)
-      }
+      any at in growth.span.start..found.at { growth.source(quota.need).is_in_gap(at) }
     }
   }
 

@@ -1,4 +1,5 @@
-import ./series { Point }
+import ./series { Point, Series }
+import ./stays { Stay }
 
 type Small = Int where 0 <= it <= 7
 type Amount = Int where 1 <= it <= 100
@@ -26,5 +27,6 @@ test "the search finds the same millisecond as trying each in turn" (
     }
   }
 
-  expect time_met(series, measure, Span { start: sown, end: at }, amount) == expected
+  source = Source(Stay { sensor: "bench", series, span: Span { start: sown, end: at } })
+  expect time_met(source, measure, source.span, amount) == expected
 }

@@ -4,11 +4,12 @@ import unicode
 import ./daily { daily_table }
 import ./estimate { Estimate, Shortfall, estimate }
 import ./fraction { Fraction }
-import ./growth { Growth, Source }
+import ./growth { Growth }
 import ./milestones { reached }
 import ./plan { Need, Plan, RecentDays }
-import ./readings { Readings, unnamed_sensor }
-import ./series { Instant, Span }
+import ./readings { Quantity, Readings, unnamed_sensor }
+import ./series { Instant }
+import ./stays { Source }
 import ./style { Style, hours }
 
 fn indented_table(rows: [List<Text>]) -> Text {
@@ -16,7 +17,7 @@ fn indented_table(rows: [List<Text>]) -> Text {
 }
 
 fn total_row(growth: Growth, need: Need, style: Style) -> List<Text> {
-  mean = growth.daily_mean(need, growth.span) else return [need.name, "not measured"]
+  mean = growth.daily_mean(need, growth.source(need)) else return [need.name, "not measured"]
   amount = style.amount(need, growth.total_so_far(need))
   total = match need {
     :warmth => "{amount} above {growth.planting.base.written}"
@@ -24,21 +25,18 @@ fn total_row(growth: Growth, need: Need, style: Style) -> List<Text> {
     :light => "{amount}, {style.number(need, mean.per_day)} a day"
   }
 
-  sensor = growth.source(need).channel.sensor
+  sensor = growth.source(need).last_stay().sensor
   [need.name, if sensor == unnamed_sensor { total } else { "{total} ({sensor})" }]
 }
 
-fn gap_row(source: Source, span: Span, style: Style) -> List<Text>? {
-  if source.series.points.is_empty() { return none }
+fn gap_rows(source: Source, quantity: Quantity, style: Style) -> List<List<Text>> {
+  if source.stays.all(stay => stay.series.points.is_empty()) { return [] }
 
-  gaps = source.series.gaps(span)
-  first = try gaps.first()
+  gaps = source.gaps()
+  first = gaps.first() else return []
   lost = hours(Fraction(gaps.sum(gap => gap.length())))
   starting = style.date_and_time(first.start)
-  [
-    "gaps",
-    "{gaps.size} in {source.channel.quantity.name}, {lost} hours in all, starting {starting}",
-  ]
+  [["gaps", "{gaps.size} in {quantity.name}, {lost} hours in all, starting {starting}"]]
 }
 
 fn marked_date(at: Instant, is_uncertain: Bool, style: Style) -> Text {
@@ -78,8 +76,7 @@ fn milestone_rows(growth: Growth, recent_days: RecentDays, style: Style) -> List
 fn planting_report(growth: Growth, recent_days: RecentDays, style: Style) -> Text {
   title = "{replace_control_chars(growth.planting.name)}, sown {style.date(growth.planting.sown)}"
   totals = Need.all.map(need => total_row(growth, need, style))
-  gaps =
-    [growth.temperature, growth.light].filter_map(source => gap_row(source, growth.span, style))
+  gaps = gap_rows(growth.temperature, :temperature, style) + gap_rows(growth.light, :light, style)
   "{title}\n{indented_table(totals + gaps + milestone_rows(growth, recent_days, style))}"
 }
 

@@ -82,11 +82,19 @@ pub fn Series.total(self, measure: Measure, span: Span) -> Fraction {
   claim result.is_exactly(@exact_total(measure, span.start, span.end))
 
   var sum = Sum()
+  @add_total(measure, span, edit sum)
+  sum.total()
+}
+
+pub fn Series.add_total(self, measure: Measure, span: Span, edit sum: Sum) {
+  claim sum.grains() == (old sum).grains() + @exact_total(measure, span.start, span.end)
+
   proof times_rise(self)
   first_after_start = @points.partition_point(point => point.at <= span.start)
   for i in max(first_after_start, 1)..@points.size {
     invariant sum.grains()
-      == range_list(1, i).sum(k => @line_total(k, measure, span.start, span.end))
+      == (old sum).grains()
+        + range_list(1, i).sum(k => @line_total(k, measure, span.start, span.end))
 
     if @points[i - 1].at >= span.end {
       prove every k in i..@points.size { @line_total(k, measure, span.start, span.end) == 0 }
@@ -98,8 +106,6 @@ pub fn Series.total(self, measure: Measure, span: Span) -> Fraction {
     if @piece(@points[i - 1], @points[i], span) is some(piece) { sum.add(measure.amount(piece)) }
     prove sum.grains() == before + @line_total(i, measure, span.start, span.end)
   }
-
-  sum.total()
 }
 
 // What the total from `start` to `end` should be, in grains.
