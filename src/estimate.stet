@@ -37,14 +37,15 @@ fn shortfall(growth: Growth, quota: Quota, recent_days: RecentDays) -> Shortfall
   proof subtracting_is_exact(quota.amount, total, gained, amount)
   if not amount.is_positive() { return none }
 
-  stay = growth.source(quota.need).last_stay()
+  source = growth.source(quota.need)
+  stay = source.stays[source.present()]
   settled = stay.series.settled_until(growth.span.end)
   recent = Span { start: settled - recent_days * ms_per_day, end: settled }
   Shortfall {
     need: quota.need,
     amount,
     pace: growth.daily_mean(quota.need, Source(Stay { ..stay, span: recent })),
-    resumes: max(settled, growth.span.start),
+    resumes: max(settled, stay.span.start),
   }
 }
 

@@ -1,8 +1,9 @@
 // Pairs a planting with its sensors, and totals what they've measured since it was sown.
 import zone { Zone }
 import ./fraction { Fraction }
+import ./mistake { Mistake, Place }
 import ./nights { nights }
-import ./plan { Need, Planting }
+import ./plan { Move, Need, Planting }
 import ./readings { Channel, Quantity, Readings, unnamed_sensor }
 import ./series { Instant, Series, Span, ms_per_day }
 import ./stays { Source, Stay }
@@ -71,6 +72,10 @@ fn thermometer(planting: Planting, readings: Readings) -> Text? {
   if readings.sensors(:temperature) is [only_sensor] { only_sensor } else { none }
 }
 
+fn no_such_readings(place: Place, quantity: Quantity, sensor: Str) -> Mistake {
+  place.mistake("there are no {quantity.name} readings from '{sensor}'")
+}
+
 fn choose_sensor(planting: Planting, quantity: Quantity, readings: Readings) -> Text {
   claim if succeeds { should_follow(planting, quantity, readings, result) }
   claim if fails { has_none_to_follow(planting, quantity, readings) }
@@ -83,7 +88,7 @@ fn choose_sensor(planting: Planting, quantity: Quantity, readings: Readings) -> 
 
   if named is some(name) {
     if sensors.has(name) { return name }
-    fail planting.place.mistake("there are no {quantity.name} readings from '{name}'")
+    fail no_such_readings(planting.place, quantity, name)
   }
 
   if thermometer(planting, readings) is some(name) and sensors.has(name) { return name }
@@ -92,6 +97,22 @@ fn choose_sensor(planting: Planting, quantity: Quantity, readings: Readings) -> 
   fail planting.place.mistake(
     "{planting.name} needs a '{plan_key(quantity)}' line, to choose from {sensors.join(", ")}"
   )
+}
+
+// The sensor that a quantity comes from after the move, or none if that's the same as before.
+fn new_sensor(move: Move, quantity: Quantity, readings: Readings) -> Text? {
+  if quantity == :temperature { return move.sensor }
+  if move.light_sensor is some(name) { return name }
+  if readings.sensors(:light).has(move.sensor) { move.sensor } else { none }
+}
+
+fn follow(take source: Source, move: Move, quantity: Quantity, readings: Readings) -> Source {
+  from source, readings
+
+  sensor = new_sensor(move, quantity, readings) else return source
+  series = readings.channels.get(Channel { sensor, quantity })
+    else fail no_such_readings(move.place, quantity, sensor)
+  source.moved(move.at, sensor, series)
 }
 
 fn find_source(
@@ -105,7 +126,9 @@ fn find_source(
 
   sensor = choose_sensor(planting, quantity, readings)
   series = readings.channels.get(Channel { sensor, quantity }) else no_readings
-  Source(Stay { sensor, series, span: Span { start: planting.sown, end: latest } })
+  var source = Source(Stay { sensor, series, span: Span { start: planting.sown, end: latest } })
+  for move in planting.moves { source = follow(source, move, quantity, readings) }
+  source
 }
 
 pub fn Growth.new(planting: Planting, readings: Readings, latest: Instant, clocks: Zone) -> Growth {

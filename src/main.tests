@@ -612,3 +612,49 @@ test "a meter that sleeps at night gives the same figures as one that logs zero"
   (asleep, awake) = Greenhouse.draw_asleep_and_awake(edit rng)
   expect figures(report_on(asleep, "", edit rng)) == figures(report_on(awake, "", edit rng))
 }
+
+const tomato = "gap limit: 24h\nplanting: Tomato\nsown: 2026-03-01\nbase: 10C\nsensor: propagator\n"
+
+const two_places = """
+  time,sensor,temperature,light
+  2026-03-01 00:00,bench,12C,
+  2026-03-01 00:00,propagator,22C,
+  2026-03-02 00:00,bench,12C,
+  2026-03-02 00:00,propagator,22C,
+  2026-03-03 00:00,bench,16C,
+  2026-03-03 00:00,propagator,26C,
+  2026-03-04 00:00,bench,16C,
+  """
+
+test "a bad move is refused with its own line" with scenarios {
+  expect warmth(
+    tomato + "moved: 2026-03-02 to bench\nmoved: 2026-03-02 00:00 to propagator",
+    two_places,
+  ) == refused("plan:7: this move isn't later than the one above it")
+  expect warmth(tomato + "moved: 2026-04-20 to bench, light propagator", two_places)
+    == refused("plan:6: there are no light readings from 'propagator'")
+  expect warmth(tomato + "moved: 2026-03-02 bench", two_places) == refused(
+    "plan:6: '2026-03-02 bench' isn't a move such as '2026-04-20 to frame' or '2026-04-20 to frame, light roof'"
+  )
+  expect warmth(tomato + "moved: 2026-03-02 to bench, light unnamed", two_places)
+    == refused("plan:6: there are no light readings from 'unnamed'")
+  expect warmth(pea + "sensor: bench\nmoved: 2026-03-02 to roof", three_sensors)
+    == refused("plan:7: there are no temperature readings from 'roof'")
+}
+
+test "a move takes the light that it names, or else its sensor's, or else keeps its meter"
+    with scenarios {
+  (destination, light) = each(
+    ("bench, light roof", "21.6 mol, 43.2 a day (roof)"),
+    ("bench", "13.0 mol, 25.9 a day (roof, bench)"),
+    ("frame", "21.6 mol, 43.2 a day (roof)"),
+  )
+  plan_text = "{pea}sensor: bench\nlight sensor: roof\nmoved: 2026-03-01 06:00 to {destination}"
+  expect warmth(plan_text, three_sensors).stdout.contains("{light}\n")
+}
+
+test "the unnamed sensor is only listed beside another" with scenarios {
+  (day, ending) = each(("02", "10C (unnamed, bench)\n"), ("09", "10C\n"))
+  plan_text = tomato.replace("propagator", "unnamed") + "moved: 2026-03-{day} to bench"
+  expect warmth(plan_text, two_places.replace("propagator", "")).stdout.contains(ending)
+}

@@ -59,6 +59,8 @@ pub data Milestone { name: Text, quotas: List<Quota> } where not quotas.is_empty
 
 pub data Threshold { level: Level, written: Text }
 
+pub data Move { place: Place, at: Instant, sensor: Text, light_sensor: Text? }
+
 pub data Planting {
   place: Place,
   name: Text,
@@ -67,8 +69,12 @@ pub data Planting {
   chill_below: Threshold,
   sensor: Text?,
   light_sensor: Text?,
+  moves: List<Move>,
   milestones: List<Milestone>,
 }
+  where every i in 0..moves.size {
+    moves[i].at > if i == 0 { sown } else { moves[i - 1].at }
+  }
 
 pub fn Planting.measure(self, need: Need) -> Measure {
   match need {
@@ -103,7 +109,7 @@ type Section { place: Place, title: Text, settings: List<Setting> = [] }
 const plan_keys: List<Text> = ["gap limit", "zone", "recent days"]
 
 const planting_keys: List<Text> = [
-  "sown", "base", "chill below", "sensor", "light sensor", "milestone",
+  "sown", "base", "chill below", "sensor", "light sensor", "milestone", "moved",
 ]
 
 fn Section.get(self, key: Str) -> Setting? {
@@ -124,7 +130,7 @@ fn Section.add(edit self, take setting: Setting, known_keys: [Text]) {
     fail setting.place.mistake("{@title} has no '{setting.key}', only {known_keys.join(", ")}")
   }
 
-  if kind != "milestone" and @get(kind) is not none {
+  if kind is not "milestone" | "moved" and @get(kind) is not none {
     fail setting.place.mistake("'{kind}' is given twice")
   }
 
@@ -178,6 +184,50 @@ fn Setting.instant(self, clocks: Zone) -> Instant {
     // Some zones change their clocks at midnight, and a day there still has a first moment.
     :unique(moment) | :ambiguous(moment, _) | :skipped(_, moment) => moment.ms()
   }
+}
+
+// Reads "TIME to SENSOR" or "TIME to SENSOR, light SENSOR". A name may have commas, or " to ".
+fn Setting.move(self, clocks: Zone) -> Move {
+  malformed = @expected("a move such as '2026-04-20 to frame' or '2026-04-20 to frame, light roof'")
+  to = @value.lower_ascii().find_bytes(" to ") else fail malformed
+  (sensor, light_sensor) = cut_at_light(@value[to + " to ".size..])
+  if sensor.is_blank() { fail malformed }
+
+  Move {
+    place: @place,
+    at: Setting { ..self, value: @value[..to].trim() }.instant(clocks),
+    sensor: unicode.name_key(sensor),
+    light_sensor: light_sensor.map(name => unicode.name_key(name)),
+  }
+}
+
+fn cut_at_light(names: Str) -> (Str, Str?) {
+  for i, byte in names.bytes {
+    if byte != ',' { continue }
+    (word, meter) = names[i + 1..].trim().cut(' ')
+    if word.equals_no_case_ascii("light") and meter is not none { return (names[..i], meter) }
+  }
+
+  (names, none)
+}
+
+fn Section.moves(self, sown: Instant, clocks: Zone) -> List<Move> {
+  var moves = List<Move>()
+  for setting in @settings {
+    if setting.kind() != "moved" { continue }
+    move = setting.move(clocks)
+    if move.at <= sown {
+      fail move.place.mistake("this move isn't later than the sowing")
+    }
+
+    if moves.last() is some(above) and move.at <= above.at {
+      fail move.place.mistake("this move isn't later than the one above it")
+    }
+
+    moves.push(move)
+  }
+
+  moves
 }
 
 fn Setting.threshold(self) -> Threshold {
@@ -249,14 +299,16 @@ fn Section.planting(self, clocks: Zone) -> Planting {
     milestones.push(milestone)
   }
 
+  sown = @required("sown").instant(clocks)
   Planting {
     place: @place,
     name: @title,
-    sown: @required("sown").instant(clocks),
+    sown,
     base: @required("base").threshold(),
     chill_below: @get_or("chill below", "45F").threshold(),
     sensor: @get("sensor").map(setting => unicode.name_key(setting.value)),
     light_sensor: @get("light sensor").map(setting => unicode.name_key(setting.value)),
+    moves: @moves(sown, clocks),
     milestones,
   }
 }

@@ -64,7 +64,7 @@ test "a plan's layout is checked" {
   expect refusal("base: 5C\n" + pea)
     == "plan:1: the plan has no 'base', only gap limit, zone, recent days"
   expect refusal(pea + "zone: UTC")
-    == "plan:5: Pea has no 'zone', only sown, base, chill below, sensor, light sensor, milestone"
+    == "plan:5: Pea has no 'zone', only sown, base, chill below, sensor, light sensor, milestone, moved"
 }
 
 test "a plan's values are checked" {
@@ -86,4 +86,40 @@ test "a plan's milestones are checked" {
     == "plan:5: there are two quotas of warmth"
   expect refusal(pea + "milestone A: 5 C-days\nmilestone B: 1 mol\nmilestone C: 8 F-days")
     == "plan:7: this needs less warmth than an earlier milestone, but quotas count from sowing"
+}
+
+fn destination(text: Str) -> (Text, Text?) {
+  plan = Plan.parse("plan", "{pea}Moved: 2026-03-02 {text}")
+  [move] = plan.plantings[0].moves else panic("there's one move")
+  (move.sensor, move.light_sensor)
+}
+
+test destination {
+  "to Bench"                         => ("bench", none)
+  "to frame, light roof"             => ("frame", "roof")
+  " TO  frame ,Light  Roof"          => ("frame", "roof")
+  "to next to door"                  => ("next to door", none)
+  "to light shelf"                   => ("light shelf", none)
+  "to bench, left, light roof, east" => ("bench, left", "roof, east")
+}
+
+test "a move's time is read as a sowing's is" {
+  when = each("2026-03-08", "2026-03-08 00:30", "2026-11-01 00:30", "2026-04-20T14:30:00,5+02:00")
+  in_havana = "zone: America/Havana\n" + pea
+  expect Plan.parse("plan", "{in_havana}moved: {when} to bench").plantings[0].moves[0].at
+    == Plan.parse("plan", in_havana.replace("2026-03-01", when)).plantings[0].sown
+}
+
+test "a move that can't be read is refused" {
+  text = each("2026-03-02", "2026-03-02 to", "to bench", "2026-03-02 to , light roof")
+  expect refusal("{pea}moved: {text}").starts_with("plan:5: '{text}' isn't a move such as ")
+  expect refusal(pea + "moved: May to bench") == "plan:5: 'May' isn't a date such as 2026-03-01"
+}
+
+test "a move has to be later than the sowing and the move above it" {
+  expect refusal("{pea}moved: {each("2026-03-01", "2026-02-01")} to bench")
+    == "plan:5: this move isn't later than the sowing"
+  expect refusal("{pea}moved: 2026-03-03 to a\nmoved: 2026-03-0{each(2, 3)} to b")
+    == "plan:6: this move isn't later than the one above it"
+  expect refusal(pea + "moved: 2026-03-01 00:00:00.001 to bench") == "accepted"
 }

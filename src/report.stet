@@ -17,7 +17,8 @@ fn indented_table(rows: [List<Text>]) -> Text {
 }
 
 fn total_row(growth: Growth, need: Need, style: Style) -> List<Text> {
-  mean = growth.daily_mean(need, growth.source(need)) else return [need.name, "not measured"]
+  source = growth.source(need)
+  mean = growth.daily_mean(need, source) else return [need.name, "not measured"]
   amount = style.amount(need, growth.total_so_far(need))
   total = match need {
     :warmth => "{amount} above {growth.planting.base.written}"
@@ -25,8 +26,8 @@ fn total_row(growth: Growth, need: Need, style: Style) -> List<Text> {
     :light => "{amount}, {style.number(need, mean.per_day)} a day"
   }
 
-  sensor = growth.source(need).last_stay().sensor
-  [need.name, if sensor == unnamed_sensor { total } else { "{total} ({sensor})" }]
+  sensors = source.stays[..source.present() + 1].map(stay => stay.sensor).join(", ")
+  [need.name, if sensors == unnamed_sensor { total } else { "{total} ({sensors})" }]
 }
 
 fn gap_rows(source: Source, quantity: Quantity, style: Style) -> List<List<Text>> {

@@ -28,6 +28,14 @@ pub fn Source.new(take first: Stay) -> Source {
 
 pub fn Source.last_stay(self) -> read Stay { @stays[@stays.size - 1] }
 
+// The position of the stay that the planting is in at the report's end, or will be sown in. Those
+// after it are planned.
+pub fn Source.present(self) -> Size {
+  claim result < @stays.size
+
+  @stays[1..].count(stay => stay.span.start <= @span.end)
+}
+
 // A move that keeps the sensor doesn't end its stay.
 pub fn Source.moved(take self, at: Instant, sensor: Str, series: Series) -> Source {
   from self, series
