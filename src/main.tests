@@ -658,3 +658,204 @@ test "the unnamed sensor is only listed beside another" with scenarios {
   plan_text = tomato.replace("propagator", "unnamed") + "moved: 2026-03-{day} to bench"
   expect warmth(plan_text, two_places.replace("propagator", "")).stdout.contains(ending)
 }
+
+test "a move cuts each sensor's line, and gets a row with the warmth until then" with scenarios {
+  plan_text = """
+    gap limit: 24h
+    planting: Tomato
+      sown: 2026-03-01
+      base: 10C
+      sensor: propagator
+      moved: 2026-03-02 12:00 to Bench
+      milestone Sprouted: 22 C-days
+      milestone Leaves: 45 C-days
+    """
+  log = """
+    time,sensor,temperature,light
+    2026-03-01 00:00,bench,12C,
+    2026-03-01 00:00,propagator,22C,
+    2026-03-02 00:00,bench,12C,
+    2026-03-02 00:00,propagator,22C,
+    2026-03-03 00:00,bench,16C,
+    2026-03-03 00:00,propagator,26C,
+    2026-03-04 00:00,bench,16C,
+    """
+
+  expect warmth(plan_text, log, "plan log --daily") == CommandResult {
+    stdout: """
+      Readings through 2026-03-04 00:00 UTC
+
+      Tomato, sown 2026-03-01
+        warmth   27.0 C-days above 10C (propagator, bench)
+        chill    0.0 chill-hours below 45F (propagator, bench)
+        light    not measured
+        moved    to bench on 2026-03-02, at 18.5 C-days
+        reached  Sprouted on 2026-03-03
+        next     Leaves around 2026-03-08
+                 18.0 C-days to go, at 4.0 a day over 72.0 recent hours
+
+        day         C-days   chill-hours   mol
+        2026-03-01    12.0           0.0     -
+        2026-03-02     9.0           0.0     -
+        2026-03-03     6.0           0.0     -
+
+      """,
+  }
+}
+
+test "only the gaps inside a stay count against a planting" with scenarios {
+  plan_text = """
+    gap limit: 12h
+    planting: Pepper
+      sown: 2026-03-01
+      base: 10C
+      sensor: propagator
+      moved: 2026-03-02 to bench
+      milestone Sprouted: 15 C-days
+    planting: Leek
+      sown: 2026-03-02
+      base: 10C
+      sensor: bench
+      moved: 2026-03-03 to frame
+      moved: 2026-03-03 12:00 to bench
+      milestone Swollen: 5 C-days
+      milestone Sprouted: 7 C-days
+    """
+  log = """
+    time,sensor,temperature,light
+    2026-03-01 00:00,bench,15C,
+    2026-03-01 00:00,frame,54.5F,
+    2026-03-01 00:00,propagator,20C,
+    2026-03-01 12:00,frame,54.5F,
+    2026-03-01 12:00,propagator,20C,
+    2026-03-01 20:00,propagator,20C,
+    2026-03-02 00:00,bench,15C,
+    2026-03-02 00:00,frame,54.5F,
+    2026-03-02 12:00,bench,15C,
+    2026-03-02 12:00,frame,54.5F,
+    2026-03-03 00:00,bench,15C,
+    2026-03-03 06:00,frame,54.5F,
+    2026-03-03 12:00,bench,15C,
+    2026-03-03 12:00,frame,54.5F,
+    2026-03-04 00:00,bench,15C,
+    2026-03-04 00:00,frame,54.5F,
+    """
+
+  expect warmth(plan_text, log, "plan log --daily --fahrenheit") == CommandResult {
+    stdout: """
+      Readings through 2026-03-04 00:00 UTC
+
+      Pepper, sown 2026-03-01
+        warmth   33.0 F-days above 10C (propagator, bench)
+        chill    0.0 chill-hours below 45F (propagator, bench)
+        light    not measured
+        moved    to bench on 2026-03-02, at 15.0 F-days
+        reached  Sprouted on 2026-03-03
+
+        day         F-days   chill-hours   mol
+        2026-03-01    15.0           0.0     -
+        2026-03-02     9.0           0.0     -
+        2026-03-03     9.0           0.0     -
+
+      Leek, sown 2026-03-02
+        warmth   14.6 F-days above 10C (bench, frame, bench)
+        chill    0.0 chill-hours below 45F (bench, frame, bench)
+        light    not measured
+        moved    to frame on 2026-03-03, at 9.0 F-days
+        moved    to bench on 2026-03-03, at 10.1 F-days
+        gaps     1 in temperature, 6.0 hours in all, starting 2026-03-03 00:00
+        reached  Swollen on 2026-03-02
+        reached  Sprouted on 2026-03-03 (uncertain: after a gap)
+
+        day         F-days   chill-hours   mol
+        2026-03-02     9.0           0.0     -
+        2026-03-03     5.6*          0.0*    -
+        * A gap took part of this day.
+
+      """,
+  }
+}
+
+test "light has its own stays, and only their part of a night counts" with scenarios {
+  plan_text = """
+    gap limit: 12h
+    recent days: 2
+    planting: Lettuce
+      sown: 2026-03-01
+      base: 10C
+      sensor: shelf
+      moved: 2026-03-02 08:00 to bench, light roof
+      moved: 2026-03-03 to frame
+      milestone Green: 10 mol
+      milestone Cut: 100 mol
+    planting: Basil
+      sown: 2026-03-01 08:00
+      base: 10C
+      sensor: bench
+      light sensor: roof
+      moved: 2026-03-01 20:00 to shelf
+      milestone Green: 20 mol
+    """
+  log = """
+    time,sensor,temperature,light
+    2026-03-01 00:00,bench,15C,
+    2026-03-01 00:00,frame,12C,
+    2026-03-01 00:00,shelf,20C,100umol
+    2026-03-01 08:00,roof,,500umol
+    2026-03-01 12:00,bench,15C,
+    2026-03-01 12:00,frame,12C,
+    2026-03-01 12:00,shelf,20C,100umol
+    2026-03-01 16:00,roof,,500umol
+    2026-03-02 00:00,bench,15C,
+    2026-03-02 00:00,frame,12C,
+    2026-03-02 00:00,shelf,20C,100umol
+    2026-03-02 08:00,roof,,500umol
+    2026-03-02 12:00,bench,15C,
+    2026-03-02 12:00,frame,12C,
+    2026-03-02 12:00,shelf,20C,100umol
+    2026-03-02 16:00,roof,,500umol
+    2026-03-03 00:00,bench,15C,
+    2026-03-03 00:00,frame,12C,
+    2026-03-03 00:00,shelf,20C,100umol
+    2026-03-03 08:00,roof,,500umol
+    2026-03-03 12:00,bench,15C,
+    2026-03-03 12:00,frame,12C,
+    2026-03-03 12:00,shelf,20C,100umol
+    2026-03-03 16:00,roof,,500umol
+    2026-03-04 00:00,bench,15C,
+    2026-03-04 00:00,frame,12C,
+    2026-03-04 00:00,shelf,20C,100umol
+    """
+
+  expect warmth(plan_text, log) == CommandResult {
+    stdout: """
+      Readings through 2026-03-04 00:00 UTC
+
+      Lettuce, sown 2026-03-01
+        warmth   18.7 C-days above 10C (shelf, bench, frame)
+        chill    0.0 chill-hours below 45F (shelf, bench, frame)
+        light    40.3 mol, 15.1 a day (shelf, roof)
+        moved    to bench on 2026-03-02, at 13.3 C-days
+        moved    to frame on 2026-03-03, at 16.7 C-days
+        gaps     1 in light, 16.0 hours in all, starting 2026-03-02 16:00
+        reached  Green on 2026-03-02
+        next     Cut around 2026-03-07 (uncertain: after a gap)
+                 59.7 mol to go, at 14.4 a day over 48.0 recent hours
+
+      Basil, sown 2026-03-01
+        warmth   24.2 C-days above 10C (bench, shelf)
+        chill    0.0 chill-hours below 45F (bench, shelf)
+        light    33.1 mol, 12.4 a day (roof, shelf)
+        moved    to shelf on 2026-03-01, at 2.5 C-days
+        gaps     1 in light, 4.0 hours in all, starting 2026-03-01 16:00
+        reached  Green on 2026-03-02 (uncertain: after a gap)
+
+      """,
+  }
+}
+
+test "a move has its date in the plan's zone, and 0.0 if no warmth was measured" with scenarios {
+  plan_text =
+    "zone: Asia/Tokyo\n" + tomato.replace("03-01", "02-01") + "moved: 2026-02-10T20:00Z to bench"
+  expect warmth(plan_text, two_places).stdout.contains("to bench on 2026-02-11, at 0.0 C-days\n")
+}

@@ -8,7 +8,7 @@ import ./growth { Growth }
 import ./milestones { reached }
 import ./plan { Need, Plan, RecentDays }
 import ./readings { Quantity, Readings, unnamed_sensor }
-import ./series { Instant }
+import ./series { Instant, Span }
 import ./stays { Source }
 import ./style { Style, hours }
 
@@ -28,6 +28,23 @@ fn total_row(growth: Growth, need: Need, style: Style) -> List<Text> {
 
   sensors = source.stays[..source.present() + 1].map(stay => stay.sensor).join(", ")
   [need.name, if sensors == unnamed_sensor { total } else { "{total} ({sensors})" }]
+}
+
+fn move_rows(growth: Growth, style: Style) -> List<List<Text>> {
+  // A running total reads the log once, however many moves there are.
+  var rows = List<List<Text>>(), warmth = Fraction(0), start = growth.span.start
+  for move in growth.planting.moves {
+    text = "to {move.sensor} on {style.date(move.at)}"
+    if move.at > growth.span.end {
+      rows.push(["planned", text])
+    } else {
+      warmth = warmth.plus(growth.total(:warmth, Span { start, end: move.at }))
+      start = move.at
+      rows.push(["moved", "{text}, at {style.amount(:warmth, warmth)}"])
+    }
+  }
+
+  rows
 }
 
 fn gap_rows(source: Source, quantity: Quantity, style: Style) -> List<List<Text>> {
@@ -77,8 +94,9 @@ fn milestone_rows(growth: Growth, recent_days: RecentDays, style: Style) -> List
 fn planting_report(growth: Growth, recent_days: RecentDays, style: Style) -> Text {
   title = "{replace_control_chars(growth.planting.name)}, sown {style.date(growth.planting.sown)}"
   totals = Need.all.map(need => total_row(growth, need, style))
+  moves = move_rows(growth, style)
   gaps = gap_rows(growth.temperature, :temperature, style) + gap_rows(growth.light, :light, style)
-  "{title}\n{indented_table(totals + gaps + milestone_rows(growth, recent_days, style))}"
+  "{title}\n{indented_table(totals + moves + gaps + milestone_rows(growth, recent_days, style))}"
 }
 
 pub fn report(plan: Plan, readings: Readings, latest: Instant, style: Style) -> Text {
