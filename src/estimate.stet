@@ -6,9 +6,13 @@ import ./plan { Milestone, Need, Quota, RecentDays }
 import ./series { Instant, Span, ms_per_day }
 import ./stays { Source, Stay }
 
-// What's missing from one quota. `pace` is supposed to hold from `resumes` on.
-pub data Shortfall { need: Need, amount: Fraction, pace: Mean?, resumes: Instant }
-  where amount.is_positive()
+// A stay that an unmet quota comes to. Its sensor's pace is supposed to hold from `start` on.
+pub data Leg { sensor: Text, start: Instant, pace: Mean? }
+
+// What's missing from one quota, and how much of that is left when its last leg starts. The first
+// leg is in the present stay, and the rest are planned.
+pub data Shortfall { need: Need, amount: Fraction, legs: List<Leg>, left: Fraction }
+  where amount.is_positive() and left.is_positive() and not legs.is_empty()
 
 pub table NoDate | reason: Str {
   no_readings    | "no estimate without recent readings"
@@ -21,7 +25,27 @@ pub type Outlook = expected(Instant) | undated(NoDate)
 pub data Estimate { outlook: Outlook, is_uncertain: Bool, shortfalls: List<Shortfall> }
 
 // The recent days are whole ones, so that day and night weigh the same whenever the log ends. They
-// may reach back before the sowing, since the pace is the greenhouse's and not the plant's.
+// may lie outside the stay, since the pace is the sensor's and not the plant's.
+fn Leg.new(growth: Growth, need: Need, stay: Stay, recent_days: RecentDays) -> Leg {
+  claim result.start >= stay.span.start
+
+  settled = stay.series.settled_until(growth.span.end)
+  recent = Span { start: settled - recent_days * ms_per_day, end: settled }
+  Leg {
+    sensor: stay.sensor,
+    start: max(settled, stay.span.start),
+    pace: growth.daily_mean(need, Source(Stay { ..stay, span: recent })),
+  }
+}
+
+// What's still left of `amount` at `end`. Returns none if the quota goes no further, because it's
+// met by then or there's no pace.
+fn Leg.leaves(self, amount: Fraction, end: Instant) -> Fraction? {
+  pace = try @pace
+  left = amount.minus(pace.per_day.times(end - @start).divided_by(Fraction(ms_per_day)))
+  if left.is_positive() { left } else { none }
+}
+
 fn shortfall(growth: Growth, quota: Quota, recent_days: RecentDays) -> Shortfall? {
   spec gained = growth.exact_total(quota.need, growth.planting.sown, growth.span.end)
 
@@ -29,7 +53,7 @@ fn shortfall(growth: Growth, quota: Quota, recent_days: RecentDays) -> Shortfall
   claim if result is some(missing) {
     missing.need == quota.need
       and missing.amount.grains() == quota.amount.grains() - gained
-      and missing.resumes >= growth.planting.sown
+      and every leg in missing.legs { leg.start >= growth.planting.sown }
   }
 
   total = growth.total_so_far(quota.need)
@@ -38,28 +62,26 @@ fn shortfall(growth: Growth, quota: Quota, recent_days: RecentDays) -> Shortfall
   if not amount.is_positive() { return none }
 
   source = growth.source(quota.need)
-  stay = source.stays[source.present()]
-  settled = stay.series.settled_until(growth.span.end)
-  recent = Span { start: settled - recent_days * ms_per_day, end: settled }
-  Shortfall {
-    need: quota.need,
-    amount,
-    pace: growth.daily_mean(quota.need, Source(Stay { ..stay, span: recent })),
-    resumes: max(settled, stay.span.start),
+  var legs = List<Leg>(), left = amount
+  for stay in source.stays[source.present()..] {
+    if legs.last() is some(leg) { left = leg.leaves(left, stay.span.start) else break }
+    legs.push(Leg(growth, quota.need, stay, recent_days))
   }
+
+  Shortfall { need: quota.need, amount, legs, left }
 }
 
 // Returns the millisecond during which the quota would be met, as for a milestone that's reached.
 fn Shortfall.time_met(self) -> Instant {
-  claim if succeeds { result >= @resumes }
+  claim if succeeds { result >= @legs[@legs.size - 1].start }
 
-  pace = @pace?.per_day else fail NoDate.no_readings
+  (first, last) = (@legs[0], @legs[@legs.size - 1])
+  pace = last.pace?.per_day else fail NoDate.no_readings
   if not pace.is_positive() { fail NoDate.stalled }
 
-  days = @amount.divided_by(pace)
-  if days.compare(Fraction(365)) > 0 { fail NoDate.too_far }
-  wait = days.times(ms_per_day).rounded(:ceiling).to_int() else panic("it's at most a year")
-  @resumes + wait - 1
+  wait = @left.divided_by(pace).times(ms_per_day)
+  if wait.compare(Fraction(first.start + 365 * ms_per_day - last.start)) > 0 { fail NoDate.too_far }
+  last.start + (wait.rounded(:ceiling).to_int() else panic("it's at most a year")) - 1
 }
 
 fn outlook(shortfalls: [Shortfall]) -> Outlook {

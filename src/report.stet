@@ -2,7 +2,7 @@
 import printf { replace_control_chars }
 import unicode
 import ./daily { daily_table }
-import ./estimate { Estimate, Shortfall, estimate }
+import ./estimate { Estimate, Leg, Shortfall, estimate }
 import ./fraction { Fraction }
 import ./growth { Growth }
 import ./milestones { reached }
@@ -62,11 +62,18 @@ fn marked_date(at: Instant, is_uncertain: Bool, style: Style) -> Text {
   "{style.date(at)}{mark}"
 }
 
-fn shortfall_text(missing: Shortfall, style: Style) -> Text {
+fn shortfall_lines(missing: Shortfall, style: Style) -> List<Text> {
   // Rounding up keeps an unmet quota from showing 0.0 to go.
   to_go = "{style.amount(missing.need, missing.amount, :ceiling)} to go"
-  pace = missing.pace else return to_go
-  "{to_go}, at {style.number(missing.need, pace.per_day)} a day over {hours(pace.time)} recent hours"
+  pace = missing.legs[0].pace else return [to_go]
+  per_day = style.number(missing.need, pace.per_day)
+  ["{to_go}, at {per_day} a day over {hours(pace.time)} recent hours"]
+    + missing.legs[1..].filter_map(leg => planned_line(leg, missing.need, style))
+}
+
+fn planned_line(leg: Leg, need: Need, style: Style) -> Text? {
+  pace = try leg.pace
+  "then {style.number(need, pace.per_day)} a day from {style.date(leg.start)} ({leg.sensor})"
 }
 
 fn estimate_rows(name: Str, next: Estimate, style: Style) -> List<List<Text>> {
@@ -75,7 +82,8 @@ fn estimate_rows(name: Str, next: Estimate, style: Style) -> List<List<Text>> {
     :undated(why) => "{name}: {why.reason}"
   }
 
-  [["next", headline]] + next.shortfalls.map(missing => ["", shortfall_text(missing, style)])
+  lines = next.shortfalls.flat_map(missing => shortfall_lines(missing, style))
+  [["next", headline]] + lines.map(line => ["", line])
 }
 
 // A milestone has the quotas of those before it, so none is reached after the first that isn't.
