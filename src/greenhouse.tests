@@ -27,7 +27,10 @@ pub fn Town.clock(self, hour: Int) -> Text {
 
 pub fn Town.date(self, hour: Int) -> Text { @clock(hour)[..10] }
 
-pub type Sensor = bench | frame
+pub type Sensor = bench | frame | fridge
+
+const meters: List<Sensor> = [:bench, :frame]  // The fridge has no light readings.
+
 pub type Kind = warmth | chill | light
 
 pub data Reading { hour: Int, notch: Int }
@@ -36,13 +39,26 @@ pub data Logger { temperatures: List<Reading>, lights: List<Reading> }
 // A quota in tenths of a C-day, a chill-hour or a mol.
 pub data Target { kind: Kind, tenths: Int }
 
+pub data Relocation { hour: Int, thermometer: Sensor, light_meter: Sensor? }
+
 pub data Crop {
   sown: Int,
   base: Int,
   chill_below: Int,
   thermometer: Sensor,
   light_meter: Sensor,
+  moves: List<Relocation>,
   stages: List<List<Target>>,
+}
+
+pub fn Crop.sensor_at(self, kind: Kind, hour: Int) -> Sensor {
+  for move in reverse @moves {
+    if move.hour > hour { continue }
+    if kind == :light and move.light_meter is some(meter) { return meter }
+    if kind != :light or meters.has(move.thermometer) { return move.thermometer }
+  }
+
+  if kind == :light { @light_meter } else { @thermometer }
 }
 
 // `coldest` is notch 0, in hundredths of a degree Celsius. There's a logger for each Sensor.
@@ -53,6 +69,11 @@ pub data Greenhouse {
   recent_days: Int,
   loggers: List<Logger>,
   crops: List<Crop>,
+}
+
+pub fn Greenhouse.latest(self) -> Int {
+  readings = @loggers.flat_map(logger => logger.temperatures + logger.lights)
+  readings.map(reading => reading.hour).max() else panic("there are readings")
 }
 
 fn pick<T: Copy>(edit rng: Rng, choices: [T]) -> T { choices[rng.below(choices.size)] }
@@ -70,6 +91,21 @@ fn draw_readings(gap_limit: Int, edit rng: Rng) -> List<Reading> {
   readings
 }
 
+pub fn draw_moves(after: Int, count: Int, edit rng: Rng) -> List<Relocation> {
+  var moves = List<Relocation>(), hour = after
+  for _ in 0..count {
+    longest = pick(edit rng, [3, 20, 50])
+    hour += 1 + rng.below(longest)
+    moves.push(Relocation {
+      hour,
+      thermometer: pick(edit rng, Sensor.all),
+      light_meter: if rng.below(3) == 0 { pick(edit rng, meters) } else { none },
+    })
+  }
+
+  moves
+}
+
 fn draw_crop(edit rng: Rng) -> Crop {
   var stages = List<List<Target>>(), tenths = [5, 5, 5]
   for _ in 0..rng.below(5) {
@@ -84,12 +120,15 @@ fn draw_crop(edit rng: Rng) -> Crop {
   }
 
   sowings = [0, 24, rng.below(30), rng.below(100)]
+  sown = pick(edit rng, sowings)
+  move_count = pick(edit rng, [0, 0, 1, 2, 3, 5])
   Crop {
-    sown: pick(edit rng, sowings),
+    sown,
     base: rng.below(4),
     chill_below: rng.below(5),
     thermometer: pick(edit rng, Sensor.all),
-    light_meter: pick(edit rng, Sensor.all),
+    light_meter: pick(edit rng, meters),
+    moves: draw_moves(sown, move_count, edit rng),
     stages,
   }
 }
@@ -101,9 +140,9 @@ pub fn Greenhouse.draw(edit rng: Rng) -> Greenhouse {
     coldest: rng.below(4000) - 3000,
     gap_limit,
     recent_days: 1 + rng.below(3),
-    loggers: Sensor.all.map(_ => Logger {
+    loggers: Sensor.all.map(sensor => Logger {
       temperatures: draw_readings(gap_limit, edit rng),
-      lights: draw_readings(gap_limit, edit rng),
+      lights: if meters.has(sensor) { draw_readings(gap_limit, edit rng) } else { [] },
     }),
     crops: [draw_crop(edit rng), draw_crop(edit rng)],
   }
@@ -131,13 +170,22 @@ pub fn Greenhouse.draw_asleep_and_awake(edit rng: Rng) -> (Greenhouse, Greenhous
   var house = Greenhouse { ..Greenhouse.draw(edit rng), gap_limit: 3 }
   for edit crop in house.crops {
     crop.stages.push([Target { kind: :light, tenths: 4000 + rng.below(4000) }])
+
+    // With no reading after it, the last silence needn't be a night to a stay that ends in it.
+    crop.moves.retain(move => not (asleep[asleep.size - 1].hour < move.hour < dawn))
   }
 
   temperatures = List.filled_by(dawn + 1, hour => Reading { hour, notch: rng.below(5) })
-  (
-    Greenhouse { ..house, loggers: Sensor.all.map(_ => Logger { temperatures, lights: asleep }) },
-    Greenhouse { ..house, loggers: Sensor.all.map(_ => Logger { temperatures, lights: awake }) },
-  )
+  (house.logging(temperatures, asleep), house.logging(temperatures, awake))
+}
+
+fn Greenhouse.logging(self, temperatures: [Reading], lights: [Reading]) -> Greenhouse {
+  loggers = Sensor.all.map(sensor => Logger {
+    temperatures,
+    lights: if meters.has(sensor) { lights } else { [] },
+  })
+
+  Greenhouse { ..self, loggers }
 }
 
 type Hundredths = Decimal(2)
@@ -172,7 +220,7 @@ fn Town.write_time(self, hour: Int, edit rng: Rng) -> Text {
   if is_shown_twice or rng.below(2) == 0 { "{@moment(hour)}" } else { local }
 }
 
-fn Town.write_sowing(self, hour: Int, edit rng: Rng) -> Text {
+fn Town.write_plan_time(self, hour: Int, edit rng: Rng) -> Text {
   starts_day = @date(hour) != @date(hour - 1)
   if starts_day and rng.below(2) == 0 { @date(hour) } else { @write_time(hour, edit rng) }
 }
@@ -181,12 +229,19 @@ pub fn Greenhouse.write_plan(self, edit rng: Rng) -> Text {
   limit = pick(edit rng, ["{@gap_limit}h", "{@gap_limit * 60}m"])
   var plan = "zone: {@town.zone}\ngap limit: {limit}\nrecent days: {@recent_days}\n"
   for number, crop in @crops {
-    plan.add("planting: Crop {number}\nsown: {@town.write_sowing(crop.sown, edit rng)}\n")
+    plan.add("planting: Crop {number}\nsown: {@town.write_plan_time(crop.sown, edit rng)}\n")
     plan.add("base: {@write_temperature(crop.base, edit rng)}\n")
     plan.add("chill below: {@write_temperature(crop.chill_below, edit rng)}\n")
     plan.add("sensor: {crop.thermometer.name}\n")
     if crop.light_meter != crop.thermometer or rng.below(2) == 0 {
       plan.add("light sensor: {crop.light_meter.name}\n")
+    }
+
+    for move in crop.moves {
+      light = if move.light_meter is some(meter) { ", light {meter.name}" } else { "" }
+      plan.add(
+        "moved: {@town.write_plan_time(move.hour, edit rng)} to {move.thermometer.name}{light}\n"
+      )
     }
 
     for stage, targets in crop.stages {

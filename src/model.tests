@@ -1,7 +1,7 @@
 // A slow model of the report, written from SPEC.md and NOTES.md. It shares no code with the
 // program. Readings differ by at most 4 notches, so every crossing is at a twelfth of an hour. The
 // model walks through those steps, and so never has to split one.
-import ./greenhouse { Crop, Greenhouse, Kind, Reading, Target }
+import ./greenhouse { Crop, Greenhouse, Kind, Reading, Relocation, Target }
 
 const per_hour = 12
 const per_day = 24 * per_hour
@@ -29,17 +29,18 @@ fn has_gap(steps: [Step]) -> Bool { steps.any(step => step is :gap | :night) }
 fn tenths_text(tenths: Int) -> Text { "{tenths / 10}.{tenths % 10}" }
 fn rounded(over: Int, under: Int) -> Text { tenths_text((20 * over + under) / (2 * under)) }
 
-// One kind's steps, from hour 0 to the newest reading of any sensor.
-type Track { sensor: Text, readings: List<Reading>, steps: List<Step> }
+// One kind's steps from one sensor, for a stay from hour `start` to hour `end`. There's a step for
+// all the time from hour 0 to that end.
+type Track { sensor: Text, start: Int, end: Int, readings: List<Reading>, steps: List<Step> }
 
-fn Track.new(house: Greenhouse, crop: Crop, kind: Kind, latest: Int) -> Track {
-  sensor = if kind == :light { crop.light_meter } else { crop.thermometer }
+fn Track.new(house: Greenhouse, crop: Crop, kind: Kind, start: Int, end: Int) -> Track {
+  sensor = crop.sensor_at(kind, start)
   logger = house.loggers[Int(sensor)]
   readings = if kind == :light { logger.lights } else { logger.temperatures }
-  steps = List.filled_by(latest * per_hour, step => {
+  steps = List.filled_by(end * per_hour, step => {
     before = readings.last_where(reading => reading.hour * per_hour <= step)
     after = readings.first_where(reading => reading.hour * per_hour > step)
-    wait = (after?.hour else latest) - (before?.hour else crop.sown)
+    wait = (after?.hour else end) - (before?.hour else start)
     if wait > house.gap_limit {
       is_night = kind == :light
         and before is some(dusk)
@@ -54,21 +55,40 @@ fn Track.new(house: Greenhouse, crop: Crop, kind: Kind, latest: Int) -> Track {
     Step.measured(gain(crop, kind, per_notch * a.notch + rise))
   })
 
-  Track { sensor: sensor.name, readings, steps }
+  Track { sensor: sensor.name, start, end, readings, steps }
 }
 
-// The steps from `start` to `end` count. There's a track for each Kind.
+// The hours at which the kind's sensor changes.
+fn changes(crop: Crop, kind: Kind) -> List<Int> {
+  crop.moves
+    .map(move => move.hour)
+    .filter(hour => crop.sensor_at(kind, hour) != crop.sensor_at(kind, hour - 1))
+}
+
+// A kind's stays so far, and their steps spliced together as the grower once did by hand.
+type History { stays: List<Track>, steps: List<Step> }
+
+fn History.new(house: Greenhouse, crop: Crop, kind: Kind) -> History {
+  latest = house.latest()
+  hours = [crop.sown] + changes(crop, kind).filter(hour => hour <= latest) + [latest]
+  stays = List.filled_by(hours.size - 1, i => Track(house, crop, kind, hours[i], hours[i + 1]))
+  var steps = List<Step>()
+  for stay in stays { steps.extend(stay.steps[steps.size..]) }
+  History { stays, steps }
+}
+
+// The steps from `start` to `end` count. There's a history for each Kind.
 type Model {
   house: Greenhouse,
   crop: Crop,
   start: Int,
   end: Int,
-  tracks: List<Track>,
+  histories: List<History>,
   in_fahrenheit: Bool,
 }
 
 fn Model.steps(self, kind: Kind, from: Int, to: Int) -> [Step] {
-  @tracks[Int(kind)].steps[from..to]
+  @histories[Int(kind)].steps[from..to]
 }
 
 fn Model.label(self, kind: Kind) -> Str {
@@ -90,17 +110,27 @@ fn Model.total_line(self, kind: Kind) -> Text {
   }
 
   amount = rounded(gained(steps), @unit(kind))
-  "{kind.name} {amount} {@label(kind)}{detail} ({@tracks[Int(kind)].sensor})"
+  sensors = @histories[Int(kind)].stays.map(stay => stay.sensor)
+  "{kind.name} {amount} {@label(kind)}{detail} ({sensors.join(", ")})"
+}
+
+fn Model.move_line(self, move: Relocation) -> Text {
+  text = "to {move.thermometer.name} on {@house.town.date(move.hour)}"
+  if move.hour * per_hour > @end { return "planned {text}" }
+
+  warmth = gained(@steps(:warmth, @start, move.hour * per_hour))
+  "moved {text}, at {rounded(warmth, @unit(:warmth))} {@label(:warmth)}"
 }
 
 fn Model.gap_lines(self, kind: Kind, name: Str) -> List<Text> {
-  track = @tracks[Int(kind)]
   var starts = List<Int>(), lost = 0
-  for hour in @start / per_hour..@end / per_hour {
-    if track.steps[hour * per_hour] is not :gap | :night { continue }
-    lost += 1
-    if hour == @crop.sown or track.readings.any(reading => reading.hour == hour) {
-      starts.push(hour)
+  for stay in @histories[Int(kind)].stays {
+    for hour in stay.start..stay.end {
+      if stay.steps[hour * per_hour] is not :gap | :night { continue }
+      lost += 1
+      if hour == stay.start or stay.readings.any(reading => reading.hour == hour) {
+        starts.push(hour)
+      }
     }
   }
 
@@ -129,33 +159,61 @@ fn Model.step_met(self, target: Target) -> Int? {
   none
 }
 
+// The recent steps of the sensor, and the step at which they end.
+fn Model.recent(self, track: Track) -> (List<Step>, Int) {
+  last = track.readings[track.readings.size - 1].hour * per_hour
+  settled = if @end - last > @house.gap_limit * per_hour { @end } else { last }
+  (track.steps[max(settled - @house.recent_days * per_day, 0)..settled], settled)
+}
+
+type Forecast = step(Int) | reason(Text)
+
+// Adds the unmet target's lines.
+fn Model.forecast(self, target: Target, edit lines: List<Text>) -> Forecast {
+  (kind, missing) = (target.kind, @missing(target, @end))
+  lines.push("{tenths_text((10 * missing).ceil_div(@unit(kind)))} {@label(kind)} to go")
+
+  hours = ([@crop.sown] + changes(@crop, kind))[@histories[Int(kind)].stays.size - 1..]
+  var over = i128(missing), under: i128 = 1, first_step = 0  // What's left is over / under.
+  for i, hour in hours {
+    track = Track(@house, @crop, kind, hour, @end / per_hour)
+    (recent, settled) = @recent(track)
+    if measured(recent) == 0 { return :reason("no estimate without recent readings") }
+
+    pace = rounded(gained(recent) * per_day, averaged(recent) * @unit(kind))
+    if i == 0 {
+      first_step = max(settled, hour * per_hour)
+      lines[lines.size - 1].add(
+        ", at {pace} a day over {rounded(averaged(recent), per_hour)} recent hours"
+      )
+    } else {
+      lines.push("then {pace} a day from {@house.town.date(hour)} ({track.sensor})")
+    }
+
+    if gained(recent) == 0 { continue }
+    from = if i == 0 { first_step } else { hour * per_hour }
+    done = from + Int((over * averaged(recent) - 1) / (under * gained(recent))) + 1
+    if hours.get(i + 1) is some(next) and done > next * per_hour {
+      over = over * averaged(recent) - under * gained(recent) * (next * per_hour - from)
+      under *= averaged(recent)
+    } else if done - first_step > 365 * per_day {
+      return :reason("over a year away at the recent pace")
+    } else {
+      return :step(done - 1)
+    }
+  }
+
+  :reason("no estimate without recent progress")
+}
+
 fn Model.estimate_lines(self, name: Str, targets: [Target]) -> List<Text> {
   var lines = List<Text>(), reasons = List<Text>(), expected = 0
   for target in targets {
-    (kind, missing) = (target.kind, @missing(target, @end))
-    if missing <= 0 { continue }
-
-    readings = @tracks[Int(kind)].readings
-    last = readings[readings.size - 1].hour * per_hour
-    settled = if @end - last > @house.gap_limit * per_hour { @end } else { last }
-    recent = @steps(kind, max(settled - @house.recent_days * per_day, 0), settled)
-    to_go = "{tenths_text((10 * missing).ceil_div(@unit(kind)))} {@label(kind)} to go"
-    if measured(recent) == 0 {
-      lines.push(to_go)
-      reasons.push("no estimate without recent readings")
-      continue
+    if @missing(target, @end) <= 0 { continue }
+    match @forecast(target, edit lines) {
+      :step(step) => expected = max(expected, step)
+      :reason(reason) => reasons.push(reason)
     }
-
-    pace = rounded(gained(recent) * per_day, averaged(recent) * @unit(kind))
-    lines.push("{to_go}, at {pace} a day over {rounded(averaged(recent), per_hour)} recent hours")
-    if gained(recent) == 0 {
-      reasons.push("no estimate without recent progress")
-      continue
-    }
-
-    wait = (missing * averaged(recent)).ceil_div(gained(recent))
-    if wait > 365 * per_day { reasons.push("over a year away at the recent pace") }
-    expected = max(expected, max(settled, @crop.sown * per_hour) + wait - 1)
   }
 
   if reasons.first() is some(reason) { return ["next {name}: {reason}"] + lines }
@@ -199,9 +257,7 @@ fn Model.daily_lines(self) -> List<Text> {
 
 // The lines about the plantings with --daily, with single spaces and without the thresholds.
 pub fn expected_report(house: Greenhouse, in_fahrenheit: Bool) -> List<Text> {
-  readings = house.loggers.flat_map(logger => logger.temperatures + logger.lights)
-  latest = readings.map(reading => reading.hour).max() else panic("there are readings")
-
+  latest = house.latest()
   var lines = List<Text>()
   for number, crop in house.crops {
     model = Model {
@@ -209,12 +265,13 @@ pub fn expected_report(house: Greenhouse, in_fahrenheit: Bool) -> List<Text> {
       crop,
       start: min(crop.sown, latest) * per_hour,
       end: latest * per_hour,
-      tracks: Kind.all.map(kind => Track(house, crop, kind, latest)),
+      histories: Kind.all.map(kind => History(house, crop, kind)),
       in_fahrenheit,
     }
 
     lines.push("Crop {number}, sown {house.town.date(crop.sown)}")
     lines += Kind.all.map(kind => model.total_line(kind))
+    lines += crop.moves.map(move => model.move_line(move))
     lines += model.gap_lines(:warmth, "temperature") + model.gap_lines(:light, "light")
     lines += model.milestone_lines() + model.daily_lines()
   }
