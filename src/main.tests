@@ -1,7 +1,7 @@
 // These tests run the real main on a simulated machine.
 import random { Rng }
 import server/scenarios { CommandResult, run_command, start_command }
-import ./greenhouse { Greenhouse }
+import ./greenhouse { Greenhouse, Relocation, draw_moves }
 import ./model { expected_report }
 
 fn warmth(plan_text: [u8], log: [u8], arguments: Str = "plan log") -> CommandResult {
@@ -1039,4 +1039,51 @@ test "a sowing that's still to come starts in its first place" with scenarios {
     "30.0 C-days to go, at 10.0 a day over 24.0 recent hours",
     "then 5.0 a day from 2026-04-03 (bench)",
   ]
+}
+
+fn without(lines: [Text], openings: [Str]) -> List<Text> {
+  lines.filter(line => not openings.any(opening => line.starts_with(opening)))
+}
+
+test "a move that keeps both sensors changes no figure, date or mark" (seed: u64) with scenarios {
+  var rng = random.new(seed)
+  house = Greenhouse.draw(edit rng)
+  var restless = copy house
+  for edit crop in restless.crops {
+    for _ in 0..4 {
+      hour = crop.sown + 1 + rng.below(150)
+      if crop.moves.any(move => move.hour == hour) { continue }
+
+      (thermometer, meter) = (crop.sensor_at(:warmth, hour), crop.sensor_at(:light, hour))
+      is_implied = thermometer == meter or thermometer == :fridge
+      crop.moves.push(Relocation {
+        hour,
+        thermometer,
+        light_meter: if is_implied { none } else { meter },
+      })
+
+      crop.moves.sort_by(move => move.hour)
+    }
+  }
+
+  expect without(report_on(restless, "", edit rng), ["moved", "planned"])
+    == without(report_on(house, "", edit rng), ["moved", "planned"])
+}
+
+fn the_past(lines: [Text]) -> List<Text> {
+  without(lines, ["planned", "next", "then"]).filter(line => not line.contains(" to go"))
+}
+
+test "a planned move changes no total, and no milestone that's reached" (seed: u64) with scenarios {
+  var rng = random.new(seed)
+  var house = Greenhouse.draw(edit rng)
+  latest = house.latest()
+  for edit crop in house.crops { crop.moves.retain(move => move.hour <= latest) }
+  unplanned = report_on(house, "", edit rng)
+
+  for edit crop in house.crops {
+    crop.moves += draw_moves(max(latest, crop.sown), 2, edit rng)
+  }
+
+  expect the_past(report_on(house, "", edit rng)) == the_past(unplanned)
 }
