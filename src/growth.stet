@@ -6,7 +6,7 @@ import ./nights { nights }
 import ./plan { Move, Need, Planting }
 import ./readings { Channel, Quantity, Readings, unnamed_sensor }
 import ./series { Instant, Series, Span, ms_per_day }
-import ./stays { Source, Stay }
+import ./stays { Source, Stay, stays_come_in_order }
 
 // `span` runs from the sowing to the newest reading of any sensor.
 pub type Growth {
@@ -53,14 +53,70 @@ spec fn has_none_to_follow(planting: Planting, quantity: Quantity, readings: Rea
   every sensor: Text { not should_follow(planting, quantity, readings, sensor) }
 }
 
-// This has the readings of the sensor that the planting should follow, and no others.
-spec fn is_for(stay: Stay, planting: Planting, quantity: Quantity, readings: Readings) -> Bool {
-  should_follow(planting, quantity, readings, stay.sensor)
-    and if readings.channels.get(Channel { sensor: stay.sensor, quantity }) is some(series) {
-      stay.series == series
-    } else {
-      stay.series.points.size == 0
+// The same at any time, going by the planting's first `count` moves.
+spec fn should_follow_at(
+  planting: Planting,
+  count: Int,
+  at: Int,
+  quantity: Quantity,
+  readings: Readings,
+  sensor: Str,
+) -> Bool {
+  if count < 1 or count > planting.moves.size {
+    return should_follow(planting, quantity, readings, sensor)
+  }
+
+  move = planting.moves[count - 1]
+  if move.at <= at {
+    if quantity == :light and move.light_sensor is some(name) { return sensor == name }
+    if quantity == :temperature or readings.has(move.sensor, :light) {
+      return sensor == move.sensor
     }
+  }
+
+  should_follow_at(planting, count - 1, at, quantity, readings, sensor)
+}
+
+// The move names a sensor for this quantity, and that has no such readings.
+spec fn lacks_readings(move: Move, quantity: Quantity, readings: Readings) -> Bool {
+  if quantity == :temperature { return not readings.has(move.sensor, quantity) }
+  move.light_sensor is some(name) and not readings.has(name, quantity)
+}
+
+spec fn cannot_follow(planting: Planting, quantity: Quantity, readings: Readings) -> Bool {
+  has_none_to_follow(planting, quantity, readings)
+    or any move in planting.moves { lacks_readings(move, quantity, readings) }
+}
+
+// The stay has its sensor's readings, and no others.
+spec fn has_own_readings(stay: Stay, quantity: Quantity, readings: Readings) -> Bool {
+  if readings.channels.get(Channel { sensor: stay.sensor, quantity }) is some(series) {
+    stay.series == series
+  } else {
+    stay.series.points.size == 0
+  }
+}
+
+// Each moment of each stay has the readings of the sensor where the planting then stood, going by
+// its first `count` moves.
+spec fn follows(
+  source: Source,
+  planting: Planting,
+  count: Int,
+  quantity: Quantity,
+  readings: Readings,
+) -> Bool {
+  every stay in source.stays {
+    has_own_readings(stay, quantity, readings) and every at in stay.span.start..stay.span.end {
+      should_follow_at(planting, count, at, quantity, readings, stay.sensor)
+    }
+  }
+}
+
+spec fn is_for(source: Source, planting: Planting, quantity: Quantity, readings: Readings) -> Bool {
+  should_follow(planting, quantity, readings, source.stays[0].sensor)
+    and follows(source, planting, planting.moves.size, quantity, readings)
+    and every move in planting.moves { not lacks_readings(move, quantity, readings) }
 }
 
 fn thermometer(planting: Planting, readings: Readings) -> Text? {
@@ -106,28 +162,51 @@ fn new_sensor(move: Move, quantity: Quantity, readings: Readings) -> Text? {
   if readings.sensors(:light).has(move.sensor) { move.sensor } else { none }
 }
 
-fn follow(take source: Source, move: Move, quantity: Quantity, readings: Readings) -> Source {
-  from source, readings
-
-  sensor = new_sensor(move, quantity, readings) else return source
-  series = readings.channels.get(Channel { sensor, quantity })
-    else fail no_such_readings(move.place, quantity, sensor)
-  source.moved(move.at, sensor, series)
-}
-
 fn find_source(
   planting: Planting,
   quantity: Quantity,
   readings: Readings,
   latest: Instant,
 ) -> Source {
-  claim if succeeds { is_for(result.stays[0], planting, quantity, readings) }
-  claim if fails { has_none_to_follow(planting, quantity, readings) }
+  claim if succeeds { result.span == Span { start: planting.sown, end: latest } }
+  claim if succeeds { is_for(result, planting, quantity, readings) }
+  claim if fails { cannot_follow(planting, quantity, readings) }
 
-  sensor = choose_sensor(planting, quantity, readings)
-  series = readings.channels.get(Channel { sensor, quantity }) else no_readings
-  var source = Source(Stay { sensor, series, span: Span { start: planting.sown, end: latest } })
-  for move in planting.moves { source = follow(source, move, quantity, readings) }
+  first = choose_sensor(planting, quantity, readings)
+  span = Span { start: planting.sown, end: latest }
+  var source = Source(Stay {
+    sensor: first,
+    series: readings.channels.get(Channel { sensor: first, quantity }) else no_readings,
+    span,
+  })
+
+  for i, move in planting.moves {
+    spec since = if i == 0 { planting.sown } else { planting.moves[i - 1].at }
+
+    invariant source.span == span
+      and should_follow(planting, quantity, readings, source.stays[0].sensor)
+    invariant source.last_stay().span.start <= since
+    invariant follows(source, planting, i, quantity, readings)
+    invariant every at: Int {
+      at < since or should_follow_at(planting, i, at, quantity, readings, source.last_stay().sensor)
+    }
+
+    invariant every k in 0..i { not lacks_readings(planting.moves[k], quantity, readings) }
+
+    // A move changes nothing before its time, and every stay but the last is over by then.
+    proof stays_come_in_order(source)
+    prove every stay in source.stays {
+      every at in stay.span.start..min(stay.span.end, move.at) {
+        should_follow_at(planting, i + 1, at, quantity, readings, stay.sensor)
+      }
+    }
+
+    sensor = new_sensor(move, quantity, readings) else continue
+    series = readings.channels.get(Channel { sensor, quantity })
+      else fail no_such_readings(move.place, quantity, sensor)
+    source = source.moved(move.at, sensor, series)
+  }
+
   source
 }
 
@@ -135,14 +214,13 @@ pub fn Growth.new(planting: Planting, readings: Readings, latest: Instant, clock
   claim if succeeds {
     result.planting == planting
       and result.span.end == latest
-      and is_for(result.temperature.stays[0], planting, :temperature, readings)
-      and is_for(result.light.stays[0], planting, :light, readings)
+      and is_for(result.temperature, planting, :temperature, readings)
+      and is_for(result.light, planting, :light, readings)
   }
 
   // A planting is only refused if its plan and the defaults leave it without a sensor.
   claim if fails {
-    has_none_to_follow(planting, :temperature, readings)
-      or has_none_to_follow(planting, :light, readings)
+    cannot_follow(planting, :temperature, readings) or cannot_follow(planting, :light, readings)
   }
 
   temperature = find_source(planting, :temperature, readings, latest)

@@ -160,6 +160,7 @@ pub fn Series.gaps(self, span: Span) -> List<Span> {
   }
 
   var gaps = List<Span>()
+  proof times_rise(self)
   if @gap(span.start, @points[0].at, span) is some(gap) { gaps.push(gap) }
   first_after_start = @points.partition_point(point => point.at <= span.start)
   for i in max(first_after_start, 1)..@points.size {

@@ -1,7 +1,11 @@
 // Where a planting gets one quantity from as it's moved. Each stay counts its own sensor's lines,
 // so no line joins two sensors.
+part proofs/stays
+
 import ./fraction { Fraction, Sum }
+import ./grains { grains_in_one }
 import ./series { Instant, Measure, Series, Span }
+import ./units { Level }
 
 // An unbroken time with one sensor. Its span is cut at the report's end, so a stay that's still to
 // come has its true start, and no time in it.
@@ -41,6 +45,8 @@ pub fn Source.moved(take self, at: Instant, sensor: Str, series: Series) -> Sour
   from self, series
 
   require at > @last_stay().span.start
+
+  claim if sensor == (old self).last_stay().sensor { result == old self }
 
   if @last_stay().sensor == sensor { return self }
 
@@ -93,6 +99,7 @@ pub fn Source.gaps(self) -> List<Span> { @stays.flat_map(stay => stay.series.gap
 pub fn Source.has_gap_before(self, at: Instant) -> Bool {
   claim result == any earlier in @span.start..at { @is_in_gap(earlier) }
 
+  proof stays_come_in_order(self)
   @stays.any(stay => stay.series.has_gap_before(stay.span, at))
 }
 
@@ -102,4 +109,71 @@ pub proof fn totals_add_up(source: Source, measure: Measure, start: Int, cut: In
 
   claim source.exact_total(measure, start, end)
     == source.exact_total(measure, start, cut) + source.exact_total(measure, cut, end)
+
+  prove every stay in source.stays {
+    stay.exact_total(measure, start, end)
+      == stay.exact_total(measure, start, cut) + stay.exact_total(measure, cut, end)
+  } by {
+    if stay.span.start <= cut <= stay.span.end {
+      series.totals_add_up(
+        stay.series,
+        measure,
+        max(start, stay.span.start),
+        cut,
+        min(end, stay.span.end),
+      )
+    }
+  }
+}
+
+// Each moment from the sowing to the report's end is in one stay, and no other moment is in any.
+pub proof fn each_moment_counts_once(source: Source, at: Int) {
+  claim source.stays.count(stay => stay.span.start <= at < stay.span.end)
+    == if source.span.start <= at < source.span.end { 1 } else { 0 }
+
+  counts_once_until(source, at, source.stays.size - 1)
+}
+
+// A total stands still for the whole of a gap, whatever the other stays' sensors measured then.
+pub proof fn a_gap_adds_nothing(source: Source, measure: Measure, at: Int) {
+  require source.is_in_gap(at)
+
+  claim source.exact_total(measure, source.span.start, at + 1)
+    == source.exact_total(measure, source.span.start, at)
+
+  stays_come_in_order(source)
+  prove every stay in source.stays { stay.exact_total(measure, at, at + 1) == 0 } by {
+    if stay.series.is_in_gap(stay.span, at) {
+      series.a_gap_adds_nothing(stay.series, measure, stay.span, at)
+      series.totals_add_up(stay.series, measure, stay.span.start, at, at + 1)
+    }
+  }
+
+  totals_add_up(source, measure, source.span.start, at, at + 1)
+}
+
+// There are never more hours of chill than hours that have passed, however many sensors were cold.
+pub proof fn chill_fits_in_its_span(source: Source, threshold: Level, start: Int, end: Int) {
+  require start <= end
+
+  claim source.exact_total(:time_below(threshold), start, end) <= (end - start) * grains_in_one()
+
+  chill_fits_until(source, threshold, start, end, source.stays.size - 1)
+}
+
+// Totals and gaps are all that decide when a milestone was reached, and whether it's marked.
+pub proof fn a_planned_move_changes_nothing(
+  source: Source,
+  at: Instant,
+  sensor: Str,
+  next: Series,
+  measure: Measure,
+  start: Int,
+  end: Int,
+) {
+  require at > source.span.end, at > source.last_stay().span.start
+
+  claim source.moved(at, sensor, next).exact_total(measure, start, end)
+    == source.exact_total(measure, start, end)
+  claim source.moved(at, sensor, next).is_in_gap(start) == source.is_in_gap(start)
 }

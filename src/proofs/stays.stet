@@ -1,0 +1,43 @@
+// The lemmas behind stays.stet's claims.
+part of stays
+
+pub proof fn stays_come_in_order(source: Source) {
+  claim every j in 0..source.stays.size {
+    every i in 0..j { source.stays[i].span.end <= source.stays[j].span.start }
+  }
+
+  claim every stay in source.stays {
+    source.span.start <= stay.span.start and stay.span.end <= source.span.end
+  }
+
+  prove every j in 0..source.stays.size {
+    every i in 0..j { source.stays[i].span.start < source.stays[j].span.start }
+  }
+}
+
+proof fn counts_once_until(source: Source, at: Int, last: Int) {
+  require 0 <= last < source.stays.size
+
+  claim source.stays[..last + 1].count(stay => stay.span.start <= at < stay.span.end)
+    == if source.span.start <= at < source.stays[last].span.end { 1 } else { 0 }
+
+  stays_come_in_order(source)
+  if last > 0 { counts_once_until(source, at, last - 1) }
+}
+
+proof fn chill_fits_until(source: Source, threshold: Level, start: Int, end: Int, last: Int) {
+  require start <= end, 0 <= last < source.stays.size
+
+  claim source.stays[..last + 1].sum(stay => stay.exact_total(:time_below(threshold), start, end))
+    <= max(min(source.stays[last].span.end, end) - start, 0) * grains_in_one()
+
+  if last > 0 { chill_fits_until(source, threshold, start, end, last - 1) }
+  stay = source.stays[last]
+  (from, to) = (max(start, stay.span.start), min(end, stay.span.end))
+  if from <= to {
+    series.chill_fits_in_its_span(stay.series, threshold, from, to)
+  }
+
+  prove stay.exact_total(:time_below(threshold), start, end) <= max(to - from, 0) * grains_in_one()
+  prove last == 0 or source.stays[last - 1].span.end <= min(stay.span.start, stay.span.end)
+}
