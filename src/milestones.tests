@@ -17,16 +17,16 @@ test "the search finds the same millisecond as trying each in turn" (
   }
 
   series = Series { points, gap_limit: 6 }
+  source = Source(Stay { sensor: "bench", series, span: Span { start: sown, end: at } })
   measure = each(Measure.warmth_above(threshold), Measure.time_below(threshold))
   amount = Fraction(thirds, 3)
 
   var expected: Instant? = none
   for ms in reverse sown..at {
-    if series.total(measure, Span { start: sown, end: ms + 1 }).compare(amount) >= 0 {
+    if source.total(measure, Span { start: sown, end: ms + 1 }).compare(amount) >= 0 {
       expected = ms
     }
   }
 
-  source = Source(Stay { sensor: "bench", series, span: Span { start: sown, end: at } })
   expect time_met(source, measure, source.span, amount) == expected
 }

@@ -1,7 +1,7 @@
 // One sensor's temperatures or light levels, joined by straight lines except across gaps.
 part proofs/series
 
-import ./fraction { Fraction, Sum }
+import ./fraction { Sum }
 import ./grains { grains_in_one }
 import ./line { Piece, Ratio }
 import ./units { Level }
@@ -77,16 +77,8 @@ fn Series.piece(self, earlier: Point, later: Point, span: Span) -> Piece? {
   }
 }
 
-pub fn Series.total(self, measure: Measure, span: Span) -> Fraction {
-  // A total takes each line's time in the span once, and nothing else, with no rounding.
-  claim result.is_exactly(@exact_total(measure, span.start, span.end))
-
-  var sum = Sum()
-  @add_total(measure, span, edit sum)
-  sum.total()
-}
-
 pub fn Series.add_total(self, measure: Measure, span: Span, edit sum: Sum) {
+  // A total takes each line's time in the span once, and nothing else, with no rounding.
   claim sum.grains() == (old sum).grains() + @exact_total(measure, span.start, span.end)
 
   proof times_rise(self)

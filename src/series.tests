@@ -1,3 +1,11 @@
+import ./fraction { Fraction }
+
+fn Series.total(self, measure: Measure, asked: Span) -> Fraction {
+  var sum = Sum()
+  @add_total(measure, asked, edit sum)
+  sum.total()
+}
+
 fn series_of(points: [(Instant, Level)], gap_limit: GapLimit) -> Series {
   Series { points: points.map(((at, level)) => Point { at, level }), gap_limit }
 }
