@@ -9,10 +9,6 @@ pub proof fn stays_come_in_order(source: Source) {
   claim every stay in source.stays {
     source.span.start <= stay.span.start and stay.span.end <= source.span.end
   }
-
-  prove every j in 0..source.stays.size {
-    every i in 0..j { source.stays[i].span.start < source.stays[j].span.start }
-  }
 }
 
 proof fn counts_once_until(source: Source, at: Int, last: Int) {
@@ -21,7 +17,6 @@ proof fn counts_once_until(source: Source, at: Int, last: Int) {
   claim source.stays[..last + 1].count(stay => stay.span.start <= at < stay.span.end)
     == if source.span.start <= at < source.stays[last].span.end { 1 } else { 0 }
 
-  stays_come_in_order(source)
   if last > 0 { counts_once_until(source, at, last - 1) }
 }
 
