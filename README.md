@@ -55,11 +55,50 @@ planting: Columbine
 | `sown` | A date, or a date and time | required |
 | `base` | Warmth is the time above this temperature, multiplied by the excess | required |
 | `chill below` | Chill is the time below this temperature | 45F |
-| `sensor` | Whose temperatures to follow | the only one |
-| `light sensor` | Whose light to follow | `sensor` if it has light, or else the only one |
+| `sensor` | Whose temperatures to follow at first | the only one |
+| `light sensor` | Whose light to follow at first | `sensor` if it has light, or else the only one |
+| `moved` | `TIME to SENSOR`, or `TIME to SENSOR, light SENSOR`, as often as you like | it stays where it was sown |
 | `milestone NAME` | Quotas since sowing, in `C-days`, `F-days`, `chill-hours` or `mol` (of light per m²) | no milestones |
 
 List milestones in order. One is reached when its quotas, and those of the milestones above it, are all met.
+
+## Moving a planting
+
+```text
+planting: Tomato
+  sown: 2026-03-01
+  base: 10C
+  sensor: propagator
+  moved: 2026-03-29 to bench
+  moved: 2026-04-20 14:30 to frame, light roof
+  milestone Flowering: 500 C-days
+```
+
+With readings through 10 April, and no light meter on the bench:
+
+```text
+Tomato, sown 2026-03-01
+  warmth   408.0 C-days above 10C (propagator, bench)
+  chill    0.0 chill-hours below 45F (propagator, bench)
+  light    518.4 mol, 13.0 a day (propagator)
+  moved    to bench on 2026-03-29, at 336.0 C-days
+  planned  to frame on 2026-04-20
+  next     Flowering around 2026-04-27
+           92.0 C-days to go, at 6.0 a day over 168.0 recent hours
+           then 4.0 a day from 2026-04-20 (frame)
+```
+
+From a move on, temperature comes from the sensor that it names. Light comes from the one after `light`, or else the new sensor if that has light readings, or else the same meter as before. A move has to be later than the sowing and the move above it, and the sensors that it names need readings of their kind, even if it's still to come.
+
+A *stay* is an unbroken time with one sensor, and a total's brackets list its stays so far. Temperature and light each have their own, so a move that keeps the meter doesn't end its stay.
+
+- A stay counts its sensor's own lines, cut at the move. No line joins two sensors.
+- A sensor's gaps and nights are judged whole, but only the part inside a stay counts. Gaps in different stays are counted separately.
+- The wait for a sensor's first reading is measured from the stay's start, and the wait after its last to the stay's end.
+
+A move that's later than the report's end is *planned*, and only changes the estimate. Each unmet quota runs on at the present sensor's pace, and then at that of each planned stay that begins before it's met. A pace of zero waits for the next stay. There's no estimate if the quota comes to a sensor with no recent readings, makes no progress in its last stay, or would take over 365 days in all.
+
+**A planned place's pace is its recent one, and no forecast.** A frame that's cold this week is taken to be just as cold in May, and a propagator that's switched off to stay off.
 
 ## The readings
 
@@ -83,11 +122,11 @@ Without an offset, that hour has two limits. An offset avoids both.
 
 A log can't show that a silence was dark, so one simple rule decides. A gap in the light readings is a night when all of these hold:
 
-- It runs from a light reading to that sensor's next, or from its last to the report's end. The wait for its first reading is never a night.
+- It runs from a light reading to that sensor's next, or from its last to the report's end. (For the "a day" beside a total, that's the end of the stay.) The wait for its first reading is never a night.
 - It lasts 18 hours or less of real time.
 - A midnight of the plan's zone (the start of a day) falls inside it, or on either end.
 
-The whole gap is judged, even where the sowing or the start of the recent days cuts it.
+The whole gap is judged, even where the sowing, a move or the start of the recent days cuts it.
 
 A night counts as dark time in both means of light: the "a day" beside the total, and the pace of an estimate, whose "recent hours" include it. Only the part that's inside the mean's own period counts, and if nothing in that period was measured, nights alone give no mean. All other unmeasured time stays out of the means, and so does every gap in temperature.
 
@@ -109,14 +148,15 @@ The proofs are about the values that were read from your files, and the totals a
 | A temperature becomes the same value in Celsius and in Fahrenheit, and so does a quota in C-days and in F-days. | Reading a number and its unit from text is only tested, and so is the size of a C-day, a chill-hour and a mol. |
 | Sorting a sensor's readings loses none and adds none, and keeps a repeat once. It refuses them exactly when two differ for the same time. | Reading the rows, and refusing a bad one with its line number, is only tested. So is settling or refusing a time that the clocks showed twice. |
 | On any piece of a line, warmth and chill are split at the exact crossing, and a piece that stays on one side counts in full. | |
-| A total is the exact sum of each line's part in the time asked for, taken once. It stands still during a gap. It never has more hours of chill than have passed. | Rounding it for the report, and daily means, are only tested. |
-| A planting's totals and quotas count from its sowing, and use the sensors that its plan chooses. Its choice is only refused if it names a sensor with no such readings, or leaves several open. Warmth is judged by its base, and chill by its own threshold. | Passing the plan's gap limit and the newest reading's time to this code is only tested. |
+| A total is the exact sum of its stays, and a stay's is that of each of its sensor's lines' parts inside it, taken once. Each moment from the sowing to the report's end is in exactly one stay. A total stands still during a gap, and never has more hours of chill than have passed. | Rounding it for the report, daily means, the brackets and the rows of moves are only tested. |
+| A planting's totals and quotas count from its sowing, and at each moment use the sensors that its plan and its moves choose. Its choice is only refused if it names a sensor with no such readings, or leaves several open. Warmth is judged by its base, and chill by its own threshold. | Passing the plan's gap limit and the newest reading's time to this code is only tested. So is refusing a move that's out of order. |
+| A move that keeps a sensor leaves its stays as they were. A planned move changes no total, and nothing about which moments are in gaps. | That the printed figures and dates then stay the same is only tested. |
 | A milestone is reached exactly when all of its quotas are met, and is timed to the millisecond when the last one was. It's never met before one that's listed above it. | Turning that time into a date in your zone is only tested. |
-| A milestone is flagged as uncertain exactly when the readings that it needs have a gap between the sowing and then. For an estimate, it's between the sowing and the report's end. | Printing the flag, the count of gaps and the `*` of `--daily` is only tested. |
+| A milestone is flagged as uncertain exactly when the readings that it needs have a gap, inside one of its stays, between the sowing and then. For an estimate, it's between the sowing and the report's end. | Printing the flag, the count of gaps and the `*` of `--daily` is only tested. |
 | Only a gap is ever taken for a night, so a night adds nothing to a total, and makes later dates uncertain as any gap does. | Which gaps are nights, and counting them in the means, is only tested. |
 | The days of `--daily` cover the planting's time once, so before rounding they add up to its totals. | That they're cut at your midnights is only tested. |
-| What's left of a quota is the quota less the total, and no estimate is before the sowing. | The pace and the estimated date are only tested. |
+| What's left of a quota is the quota less the total, and no estimate is before the sowing. | The paces, the planned stays that a quota comes to, and the estimated date are only tested. |
 
 The proofs cover the calls that return, so they don't rule out a crash. Sums are checked for overflow as the program runs, and damaged files are tested.
 
-Besides the examples, the tests draw whole greenhouses, with two sensors, two plantings and two overlapping files, in mixed scales and in five time zones, three of whose clocks change. Each planting's report has to be the same however it's written down, and has to match a slow model (src/model.tests) line for line. A drawn meter that sleeps at night has to give the same figures as one that logs zero. The tests also draw nights when the clocks go back, and cut each into every pair of files that covers it. A script runs a year of readings through the built program.
+Besides the examples, the tests draw whole greenhouses, with three sensors, two plantings that move between them, and two overlapping files, in mixed scales and in five time zones, three of whose clocks change. Each planting's report has to be the same however it's written down, and has to match a slow model (src/model.tests) line for line. A drawn meter that sleeps at night has to give the same figures as one that logs zero. Adding moves that keep both sensors has to change nothing but their own rows, and adding planned ones nothing else but the estimate. The tests also draw nights when the clocks go back, and cut each into every pair of files that covers it. Scripts run a year of readings, and of two moves a day, through the built program.

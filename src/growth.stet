@@ -53,7 +53,7 @@ spec fn has_none_to_follow(planting: Planting, quantity: Quantity, readings: Rea
   every sensor: Text { not should_follow(planting, quantity, readings, sensor) }
 }
 
-// The same at any time, going by the planting's first `count` moves.
+// The planting should take this quantity from this sensor at `at`, by its first `count` moves.
 spec fn should_follow_at(
   planting: Planting,
   count: Int,
@@ -218,7 +218,8 @@ pub fn Growth.new(planting: Planting, readings: Readings, latest: Instant, clock
       and is_for(result.light, planting, :light, readings)
   }
 
-  // A planting is only refused if its plan and the defaults leave it without a sensor.
+  // A planting is only refused if its plan and the defaults leave it without a sensor, or a move
+  // names one that has no such readings.
   claim if fails {
     cannot_follow(planting, :temperature, readings) or cannot_follow(planting, :light, readings)
   }
