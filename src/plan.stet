@@ -91,6 +91,7 @@ pub data Plan {
   clocks: Zone,
   gap_limit: GapLimit,
   recent_days: RecentDays,
+  error_values: Set<Level>,
   plantings: List<Planting>,
 }
 
@@ -106,7 +107,7 @@ fn Setting.kind(self) -> Text {
 // The settings at the top of the plan, or those of one planting.
 type Section { place: Place, title: Text, settings: List<Setting> = [] }
 
-const plan_keys: List<Text> = ["gap limit", "zone", "recent days"]
+const plan_keys: List<Text> = ["gap limit", "zone", "recent days", "error values"]
 
 const planting_keys: List<Text> = [
   "sown", "base", "chill below", "sensor", "light sensor", "milestone", "moved",
@@ -238,6 +239,10 @@ fn Setting.threshold(self) -> Threshold {
   Threshold { level, written: @value }
 }
 
+fn Setting.error_values(self) -> Set<Level> {
+  Set.of(@value.split(',').map(text => Setting { ..self, value: text.trim() }.threshold().level))
+}
+
 fn parse_quota(text: Str, place: Place) -> Quota {
   written = Measurement.parse(text) catch problem {
     fail place.mistake("'{text}' {problem.message}")
@@ -326,6 +331,7 @@ pub fn Plan.parse(file: Str, text: Str) -> Plan {
   Plan {
     gap_limit: top.required("gap limit").gap_limit(),
     recent_days: top.get_or("recent days", "7").recent_days(),
+    error_values: if top.get("error values") is some(list) { list.error_values() } else { Set() },
     plantings: sections[1..].map(section => section.planting(clocks)),
     clocks,
   }

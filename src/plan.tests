@@ -34,7 +34,7 @@ test "every setting is read" {
 
 test "what's left out has a default" {
   plan = Plan.parse("plan", each("", "\u{feff}") + pea)
-  expect plan.recent_days == 7 and plan.clocks.name() == "UTC"
+  expect plan.recent_days == 7 and plan.clocks.name() == "UTC" and plan.error_values.is_empty()
   expect plan.plantings[0].chill_below.written == "45F"
 }
 
@@ -62,7 +62,7 @@ test "a plan's layout is checked" {
   expect refusal(pea + "sensor") == "plan:5: expected 'key: value'"
   expect refusal(pea + "sensor: ") == "plan:5: 'sensor' has no value"
   expect refusal("base: 5C\n" + pea)
-    == "plan:1: the plan has no 'base', only gap limit, zone, recent days"
+    == "plan:1: the plan has no 'base', only gap limit, zone, recent days, error values"
   expect refusal(pea + "zone: UTC")
     == "plan:5: Pea has no 'zone', only sown, base, chill below, sensor, light sensor, milestone, moved"
 }
@@ -122,4 +122,31 @@ test "a move has to be later than the sowing and the move above it" {
   expect refusal("{pea}moved: 2026-03-03 to a\nmoved: 2026-03-0{each(2, 3)} to b")
     == "plan:6: this move isn't later than the one above it"
   expect refusal(pea + "moved: 2026-03-01 00:00:00.001 to bench") == "accepted"
+}
+
+test "each error value is read as a base is" {
+  bases =
+    ["85C", "-127C"].map(text => Plan.parse("plan", pea.replace("5C", text)).plantings[0].base)
+  list = each("85C, -127C", "-196.6F,185 °f", "+85.0c , -127C, 185F")
+  expect Plan.parse("plan", "Error values: {list}\n{pea}").error_values
+    == Set.of(bases.map(base => base.level))
+}
+
+test "a list of error values that can't be read is refused" {
+  (list, message) = each(
+    ("85C, -127", "'-127' needs C or F after the number"),
+    ("85C -127C", "'85C -127C' needs C or F after the number"),
+    ("85,5C", "'85' needs C or F after the number"),
+    ("85C,", "'' isn't a number such as 21 or -3.5"),
+    ("NaN", "'NaN' isn't a number such as 21 or -3.5"),
+    ("-999C", "'-999C' isn't between absolute zero and 1000C"),
+    ("", "'error values' has no value"),
+  )
+  expect refusal("zone: UTC\nerror values: {list}\n{pea}") == "plan:2: {message}"
+}
+
+test "error values are listed once, at the top" {
+  line = "error values: 85C\n"
+  expect refusal(line + line + pea) == "plan:2: 'error values' is given twice"
+  expect refusal(pea + line).starts_with("plan:5: Pea has no 'error values'")
 }
