@@ -38,7 +38,7 @@ fn run(options: Options) -> Text {
   plan_bytes = io.read(options.plan.path())
   plan = Plan.parse(options.plan.text(), decode(options.plan.text(), plan_bytes))
 
-  var collector = Collector()
+  var collector = Collector(plan.error_values)
   for file in options.readings {
     bytes = io.reader_or_stdin(file.path()).read_all()
     collector.add_file(file.text(), decode(file.text(), bytes), plan.clocks)

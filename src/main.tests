@@ -1087,3 +1087,52 @@ test "a planned move changes no total, and no milestone that's reached" (seed: u
 
   expect the_past(report_on(house, "", edit rng)) == the_past(unplanned)
 }
+
+// The probe writes 20C at every hour of a morning, except for these hours.
+fn glitching(gap_limit: Str, bad_hours: [Int]) -> Text {
+  var log = "time,temperature\n"
+  for hour in 0..=12 {
+    log.add("2026-03-01 {hour.zero_pad(2)}:00,{if bad_hours.has(hour) { "85C" } else { "20C" }}\n")
+  }
+
+  warmth("error values: 85C\n{pea.replace("12h", gap_limit)}milestone A: 3 C-days", log).stdout
+}
+
+test "a glitch costs no warmth, if the good readings around it are within the gap limit"
+    with scenarios {
+  expect each(glitching("2h", [3]), glitching("3h", [3, 4])).ends_with("""
+    Pea, sown 2026-03-01
+      warmth   5.0 C-days above 10C
+      chill    0.0 chill-hours below 5C
+      light    not measured
+      reached  A on 2026-03-01
+
+    """)
+}
+
+test "errors never bridge a wait that's longer than the gap limit" with scenarios {
+  expect glitching(each("1h", "179m"), [3, 4]).ends_with("""
+    Pea, sown 2026-03-01
+      warmth   3.8 C-days above 10C
+      chill    0.0 chill-hours below 5C
+      light    not measured
+      gaps     1 in temperature, 3.0 hours in all, starting 2026-03-01 02:00
+      reached  A on 2026-03-01 (uncertain: after a gap)
+
+    """)
+}
+
+test "an error doesn't set the report's end, but the light in its row does" with scenarios {
+  (light, end) = each(("", "06:00"), ("1lux", "12:00"))
+  log = "time,temperature,light\n2026-03-01 06:00,20C,\n2026-03-01 12:00,85C,{light}"
+  expect warmth("error values: 85C\n{pea}", log).stdout
+    .starts_with("Readings through 2026-03-01 {end} UTC\n")
+}
+
+test "a sensor that has only errors has no temperature readings" with scenarios {
+  plan_text = "error values: 12C\n{pea}"
+  expect warmth(plan_text, three_sensors).stdout.contains("5.0 C-days above 10C (bench)")
+  expect warmth(plan_text + "moved: 2026-04-01 to frame", three_sensors)
+    == refused("plan:7: there are no temperature readings from 'frame'")
+  expect warmth(plan_text, "time,temperature\n2026-03-01,12C") == refused("there are no readings")
+}

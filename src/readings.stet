@@ -114,12 +114,13 @@ type Entry { point: Point, file: Size, line: Int }
 
 // Gathers rows from any number of files, in any order.
 pub type Collector {
+  error_values: Set<Level>,
   files: List<Text> = [],
   entries: Map<Channel, List<Entry>> = Map(),
   timeline: Timeline = Timeline(),
 }
 
-pub fn Collector.new() -> Collector { Collector {} }
+pub fn Collector.new(take error_values: Set<Level>) -> Collector { Collector { error_values } }
 
 pub fn Collector.add_file(edit self, file: Str, text: Str, clocks: Zone) {
   @add_rows(file, text, clocks) catch csv.ParseError(e) {
@@ -158,13 +159,15 @@ fn Collector.add_row(edit self, cells: [Text], place: Place, columns: Columns, c
 
   for (quantity, column) in columns.quantities {
     cell = column.cell(cells)
-    if not cell.is_empty() {
-      row.levels.push((quantity, parse_level(cell, quantity, column.unit)))
-    }
+    if cell.is_empty() { continue }
+    level = parse_level(cell, quantity, column.unit)
+    is_error = quantity == :temperature and @error_values.has(level)
+    row.levels.push((quantity, if is_error { none } else { level }))
   }
 
   at = @timeline.add(row, columns.quantities.map(((quantity, _)) => quantity))
-  for (quantity, level) in row.levels {
+  for (quantity, reading) in row.levels {
+    level = reading else continue
     edit entries = @entries.get_or_insert(Channel { sensor: row.sensor, quantity }, [])
     entries.push(Entry { point: Point { at, level }, file: row.file, line: place.line })
   }

@@ -1,15 +1,20 @@
+import random
 import time
 import tzdata
 
-fn read_files(texts: [Str]) -> Readings {
+fn temperature(text: Str) -> Level {
+  Measurement.parse(text).temperature() catch _ { panic("that's a temperature") }
+}
+
+fn read_files(texts: [Str], error_values: [Str] = []) -> Readings {
   london = tzdata.load("Europe/London") else panic("that's a zone")
-  var collector = Collector()
+  var collector = Collector(Set.of(error_values.map(text => temperature(text))))
   for i, text in texts { collector.add_file("{i + 1}.csv", text, london) }
   collector.readings(series.ms_per_hour)
 }
 
-fn refusal(texts: [Str]) -> Text {
-  _ = read_files(texts) catch e { return e.text() }
+fn refusal(texts: [Str], error_values: [Str] = []) -> Text {
+  _ = read_files(texts, error_values) catch e { return e.text() }
   "accepted"
 }
 
@@ -270,4 +275,73 @@ test "whatever is in a cell, it's either kept or refused" (cell: Text, quantity:
 
   expect readings.channels.values().sum(series => series.points.size)
     == if cell.is_blank() { 0 } else { 1 }
+}
+
+const glitches: List<Text> = ["85C", "-127C"]
+
+fn good_readings(texts: [Str]) -> Map<Channel, Series> { read_files(texts, glitches).channels }
+
+// The rows are all at one time. A level of 644,670 lux is the same number as that of 85C.
+fn at_eight(rows: [Str]) -> Text {
+  "time,temperature (C),light\n" + rows.map(row => "2026-03-01 08:00,{row}\n").join("")
+}
+
+test "an error is left out however it's written, and its row's light is kept" {
+  error = each("85C", "85.0C", "85", "185F", "-127 °C", "-196.6F", "85.000001")
+  expect good_readings([at_eight(["{error},644670lux"])])
+    == read_files([at_eight([",644670lux"])]).channels
+}
+
+test "every other reading counts, however wild" {
+  log = at_eight(["{each("85F", "84.9999", "85.0001", "-85", "127", "1000", "-273.15")},"])
+  expect read_files([log], glitches) == read_files([log])
+}
+
+test "an error conflicts with no reading, and hides no conflict" {
+  expect good_readings([at_eight(["85,", "20,", "-127,"])]) == good_readings([at_eight(["20,"])])
+  expect refusal([at_eight(["20,", "85,", "21,"])], glitches)
+    == "1.csv:4: this temperature differs from the one at 1.csv:2, for the same sensor and time"
+}
+
+test "an error's row is checked as any other is" {
+  log = "time,temperature,light\n2026-03-01 08:00,,1lux\n" + each(
+    "soon,85C,",
+    "2026-03-29 01:30,85C,",
+    "2026-03-01 09:00,85,",
+    "2026-03-01 09:00,85C",
+    "2026-03-01 09:00,85C,-1lux",
+    "2026-03-01 08:00,85C,2lux",
+  )
+  expect refusal([log], glitches) == refusal([log]) and refusal([log]).starts_with("1.csv:3: ")
+}
+
+test "an error's row can show that the clocks went back" {
+  log = long_night(["00:40,1C,", "{each("01:10", "01:40")},85C,", "01:10,2C,"])
+  expect good_readings([log]) == good_readings([long_night(["00:40,1C,", "01:10Z,2C,"])])
+}
+
+test "files that overlap at an error while the clocks go back don't add an hour" {
+  earlier = long_night(["00:40,1C,", "01:10,{each(glitches)},", "01:20,3C,"])
+  later = long_night(["01:10,{each(glitches)},", "01:20,3C,"])
+  expect refusal([earlier, later], glitches) == needs_offset("2.csv:2", "01:10")
+}
+
+test "no choice of error values changes a night when the clocks go back" (
+  night: [Logged; 8],
+  seed: u64,
+) {
+  var rng = random.new(seed)
+  rows = night_rows(night)
+  end = rng.below(rows.size + 1)
+  start = rng.below(end + 1)
+  plain = [rows[..end], rows[start..]].map(part => long_night(part).replace("2C", "85C"))
+  mixed = [rows[..end], rows[start..]].map(part => {
+    glitched = part.map(row => row.replace("2C", glitches[rng.below(2)]))
+    long_night(glitched)
+  })
+
+  expect refusal(mixed, glitches) == refusal(plain)
+  if refusal(plain) == "accepted" {
+    expect read_files(mixed, glitches) == read_files(plain, glitches)
+  }
 }

@@ -5,7 +5,7 @@ import ./readings { Collector }
 
 fn report_of(plan_text: Str, log: Str, lists_days: Bool = true) -> Text? {
   parsed = Plan.parse("plan", plan_text)
-  var collector = Collector()
+  var collector = Collector(parsed.error_values)
   collector.add_file("log", log, parsed.clocks)
   collected = collector.readings(parsed.gap_limit)
   shown = Style { clocks: parsed.clocks, warmth_unit: :celsius_days, lists_days }

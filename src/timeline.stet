@@ -14,8 +14,9 @@ fn RowTime.shares_hour(self, other: RowTime) -> Bool {
   max(@first, other.first) < min(@second, other.second)
 }
 
-// `file` is the file's position on the command line.
-pub data Row { file: Size, sensor: Text, time: RowTime, levels: List<(Quantity, Level)> }
+// `file` is the file's position on the command line. An error value has no level, so that it can't
+// matter which one the probe wrote.
+pub data Row { file: Size, sensor: Text, time: RowTime, levels: List<(Quantity, Level?)> }
 
 // A sensor's latest row, and all the quantities that it has given for that instant.
 type Placed { row: Row, at: Instant, given: List<Quantity> }
