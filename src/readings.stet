@@ -15,7 +15,8 @@ pub const unnamed_sensor = "unnamed"
 // A sensor's name is its `unicode.name_key`.
 pub data Channel { sensor: Text, quantity: Quantity }
 
-pub data Readings { channels: Map<Channel, Series> }
+// `error_times` has each sensor that wrote an error value, and when it did.
+pub data Readings { channels: Map<Channel, Series>, error_times: Map<Text, Set<Instant>> }
 
 // The time of the newest reading from any sensor.
 pub fn Readings.latest(self) -> Instant? {
@@ -117,6 +118,7 @@ pub type Collector {
   error_values: Set<Level>,
   files: List<Text> = [],
   entries: Map<Channel, List<Entry>> = Map(),
+  error_times: Map<Text, Set<Instant>> = Map(),
   timeline: Timeline = Timeline(),
 }
 
@@ -167,7 +169,11 @@ fn Collector.add_row(edit self, cells: [Text], place: Place, columns: Columns, c
 
   at = @timeline.add(row, columns.quantities.map(((quantity, _)) => quantity))
   for (quantity, reading) in row.levels {
-    level = reading else continue
+    level = reading else {
+      @error_times.get_or_insert(row.sensor, Set()).add(at)
+      continue
+    }
+
     edit entries = @entries.get_or_insert(Channel { sensor: row.sensor, quantity }, [])
     entries.push(Entry { point: Point { at, level }, file: row.file, line: place.line })
   }
@@ -243,5 +249,5 @@ pub fn Collector.readings(self, gap_limit: GapLimit) -> Readings {
     channels[channel] = Series { points: @distinct_points(channel.quantity, entries), gap_limit }
   }
 
-  Readings { channels }
+  Readings { channels, error_times: @error_times }
 }

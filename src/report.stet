@@ -107,8 +107,19 @@ fn planting_report(growth: Growth, recent_days: RecentDays, style: Style) -> Tex
   "{title}\n{indented_table(totals + moves + gaps + milestone_rows(growth, recent_days, style))}"
 }
 
+fn errors_line(readings: Readings) -> Text {
+  if readings.error_times.is_empty() { return "" }
+
+  sensors = readings.error_times.keys().sorted()
+  counts = sensors.map(sensor => "{readings.error_times[sensor].size} from {sensor}")
+
+  // A table makes the names safe to print, in just the way that it does in a total's brackets.
+  unicode.format_table([["Error values left out: {counts.join(", ")}"]], [])
+}
+
 pub fn report(plan: Plan, readings: Readings, latest: Instant, style: Style) -> Text {
   var text = "Readings through {style.clocks.format("%F %H:%M %Z", Moment.from_ms(latest))}\n"
+  text.add(errors_line(readings))
   for planting in plan.plantings {
     growth = Growth(planting, readings, latest, plan.clocks)
     text.add("\n" + planting_report(growth, plan.recent_days, style))
