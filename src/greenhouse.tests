@@ -34,7 +34,9 @@ const meters: List<Sensor> = [:bench, :frame]  // The fridge has no light readin
 pub type Kind = warmth | chill | light
 
 pub data Reading { hour: Int, notch: Int }
-pub data Logger { temperatures: List<Reading>, lights: List<Reading> }
+
+// `errors` has the hours at which the probe wrote an error value, which may have good readings too.
+pub data Logger { temperatures: List<Reading>, lights: List<Reading>, errors: List<Int> = [] }
 
 // A quota in tenths of a C-day, a chill-hour or a mol.
 pub data Target { kind: Kind, tenths: Int }
@@ -91,6 +93,12 @@ fn draw_readings(gap_limit: Int, edit rng: Rng) -> List<Reading> {
   readings
 }
 
+// Some are drawn twice, and some come after the last good reading.
+fn draw_errors(edit rng: Rng) -> List<Int> {
+  count = pick(edit rng, [0, 0, 1, 10, 60])
+  List.filled_by(count, _ => rng.below(150))
+}
+
 pub fn draw_moves(after: Int, count: Int, edit rng: Rng) -> List<Relocation> {
   var moves = List<Relocation>(), hour = after
   for _ in 0..count {
@@ -143,6 +151,7 @@ pub fn Greenhouse.draw(edit rng: Rng) -> Greenhouse {
     loggers: Sensor.all.map(sensor => Logger {
       temperatures: draw_readings(gap_limit, edit rng),
       lights: if meters.has(sensor) { draw_readings(gap_limit, edit rng) } else { [] },
+      errors: draw_errors(edit rng),
     }),
     crops: [draw_crop(edit rng), draw_crop(edit rng)],
   }
@@ -196,6 +205,10 @@ fn Greenhouse.write_temperature(self, notch: Int, edit rng: Rng) -> Text {
   pick(edit rng, ["{Hundredths.units(celsius)}C", "{Thousandths.units(celsius * 18) + 32}F"])
 }
 
+fn write_error(edit rng: Rng) -> Text {
+  pick(edit rng, ["85C", "85.0C", "185F", "-127C", "-196.6F"])
+}
+
 fn write_light(notch: Int, edit rng: Rng) -> Text {
   pick(edit rng, [
     "{250 * notch}umol",
@@ -228,6 +241,11 @@ fn Town.write_plan_time(self, hour: Int, edit rng: Rng) -> Text {
 pub fn Greenhouse.write_plan(self, edit rng: Rng) -> Text {
   limit = pick(edit rng, ["{@gap_limit}h", "{@gap_limit * 60}m"])
   var plan = "zone: {@town.zone}\ngap limit: {limit}\nrecent days: {@recent_days}\n"
+  if @loggers.any(logger => not logger.errors.is_empty()) or rng.below(2) == 0 {
+    list = pick(edit rng, ["85C, -127C", "-196.6F, 185F", "999C, -127C, 185F"])
+    plan.add("error values: {list}\n")
+  }
+
   for number, crop in @crops {
     plan.add("planting: Crop {number}\nsown: {@town.write_plan_time(crop.sown, edit rng)}\n")
     plan.add("base: {@write_temperature(crop.base, edit rng)}\n")
@@ -256,15 +274,23 @@ pub fn Greenhouse.write_plan(self, edit rng: Rng) -> Text {
 pub fn Greenhouse.write_logs(self, edit rng: Rng) -> (Text, Text) {
   var rows = List<(Sensor, Int, Text, Text)>()
   for i, logger in @loggers {
+    var errors = copy logger.errors
     for hour in Set.of((logger.temperatures + logger.lights).map(reading => reading.hour)) {
-      temperature = logger.temperatures
+      var temperature = logger.temperatures
         .first_where(reading => reading.hour == hour)
         .map(reading => @write_temperature(reading.notch, edit rng))
+      if temperature is none and errors.find(hour) is some(index) {
+        _ = errors.remove(index)
+        temperature = write_error(edit rng)
+      }
+
       light = logger.lights
         .first_where(reading => reading.hour == hour)
         .map(reading => write_light(reading.notch, edit rng))
       rows.push((Sensor.all[i], hour, temperature else "", light else ""))
     }
+
+    for hour in errors { rows.push((Sensor.all[i], hour, write_error(edit rng), "")) }
   }
 
   rng.shuffle(edit rows)

@@ -555,7 +555,7 @@ test "a night is judged by its whole length, and counted in real hours" with sce
   }
 }
 
-// Writes the greenhouse down in some way, and returns the lines about its plantings. A threshold is
+// Writes the greenhouse down in some way, and returns the lines after the first. A threshold is
 // printed as it was written, so it's checked against the plan and left out.
 fn report_on(house: Greenhouse, options: Str, edit rng: Rng) -> List<Text> {
   plan_text = house.write_plan(edit rng)
@@ -585,6 +585,7 @@ fn report_on(house: Greenhouse, options: Str, edit rng: Rng) -> List<Text> {
   lines
 }
 
+// Each writing also chooses afresh which of the listed values each error was.
 test "no scale, unit, offset, order or split into files changes the report" (seed: u64)
     with scenarios {
   var rng = random.new(seed)

@@ -1,7 +1,7 @@
 // A slow model of the report, written from SPEC.md and NOTES.md. It shares no code with the
 // program. Readings differ by at most 4 notches, so every crossing is at a twelfth of an hour. The
 // model walks through those steps, and so never has to split one.
-import ./greenhouse { Crop, Greenhouse, Kind, Reading, Relocation, Target }
+import ./greenhouse { Crop, Greenhouse, Kind, Reading, Relocation, Sensor, Target }
 
 const per_hour = 12
 const per_day = 24 * per_hour
@@ -255,10 +255,21 @@ fn Model.daily_lines(self) -> List<Text> {
   lines
 }
 
-// The lines about the plantings with --daily, with single spaces and without the thresholds.
+// The sensors are declared in order of name.
+fn error_lines(house: Greenhouse) -> List<Text> {
+  var counts = List<Text>()
+  for sensor in Sensor.all {
+    count = Set.of(house.loggers[Int(sensor)].errors).size
+    if count > 0 { counts.push("{count} from {sensor.name}") }
+  }
+
+  if counts.is_empty() { [] } else { ["Error values left out: {counts.join(", ")}"] }
+}
+
+// The lines after the first with --daily, with single spaces and without the thresholds.
 pub fn expected_report(house: Greenhouse, in_fahrenheit: Bool) -> List<Text> {
   latest = house.latest()
-  var lines = List<Text>()
+  var lines = error_lines(house)
   for number, crop in house.crops {
     model = Model {
       house,
