@@ -121,8 +121,18 @@ pub type Collector {
   error_times: Map<Text, Set<Instant>> = Map(),
   timeline: Timeline = Timeline(),
 }
+  claim every channel, entries in @entries {
+    channel.quantity != :temperature
+      or every entry in entries { not @error_values.has(entry.point.level) }
+  }
 
-pub fn Collector.new(take error_values: Set<Level>) -> Collector { Collector { error_values } }
+  claim every method { @error_values == old @error_values }
+
+pub fn Collector.new(take error_values: Set<Level>) -> Collector {
+  claim result.error_values == old error_values
+
+  Collector { error_values }
+}
 
 pub fn Collector.add_file(edit self, file: Str, text: Str, clocks: Zone) {
   @add_rows(file, text, clocks) catch csv.ParseError(e) {
@@ -160,6 +170,10 @@ fn Collector.add_row(edit self, cells: [Text], place: Place, columns: Columns, c
   }
 
   for (quantity, column) in columns.quantities {
+    invariant every pair in row.levels {
+      if pair is (:temperature, some(kept)) { not @error_values.has(kept) }
+    }
+
     cell = column.cell(cells)
     if cell.is_empty() { continue }
     level = parse_level(cell, quantity, column.unit)
@@ -236,6 +250,14 @@ pub fn Collector.readings(self, gap_limit: GapLimit) -> Readings {
 
   claim if succeeds {
     every channel, _ in result.channels { @entries.has(channel) }
+  }
+
+  // No line is drawn to or from an error value.
+  claim if succeeds {
+    every channel, series in result.channels {
+      channel.quantity != :temperature
+        or every point in series.points { not @error_values.has(point.level) }
+    }
   }
 
   claim if fails {
