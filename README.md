@@ -38,6 +38,7 @@ Name as many files of readings as you like, or `-` for standard input. `--daily`
 # Settings come first, and then each planting.
 zone: Europe/London
 gap limit: 3h
+error values: 85C, -127C
 
 planting: Columbine
   sown: 2026-03-01
@@ -52,6 +53,7 @@ planting: Columbine
 | `gap limit` | A longer wait between readings adds nothing, and makes later dates uncertain | required |
 | `zone` | The time zone of your days, and of times with no offset | UTC |
 | `recent days` | How many days an estimate takes its pace from | 7 |
+| `error values` | Temperatures that a probe writes when it glitches, each written as for `base` | every reading counts |
 | `sown` | A date, or a date and time | required |
 | `base` | Warmth is the time above this temperature, multiplied by the excess | required |
 | `chill below` | Chill is the time below this temperature | 45F |
@@ -118,6 +120,23 @@ Without an offset, that hour has two limits. An offset avoids both.
 - A row that repeats the last is taken as an hour later, as an hourly logger would write it. So a logger that writes a row twice can have the rest of that hour moved, or be refused.
 - A log that never shows the clocks going back is taken to be in the first of the two hours.
 
+## A probe that glitches
+
+With `error values: 85C, -127C` at the top of the plan, a temperature reading with either value is an error, from any sensor and however it's written: `85.0C`, `185F`, or a bare `85` under `temperature (C)`. Every other reading counts, however wild. Each error is left out, and the line runs straight from that sensor's good reading before it to its good reading after.
+
+**The gap limit still applies to that line.** If the two good readings are further apart than your limit, the wait is a gap, which adds nothing and marks later dates. So an hourly log needs a limit of 2h to ride out one glitch, and 3h for two in a row.
+
+- An error's row is still checked, and any light in it still counts.
+- An error doesn't set the report's end, or conflict with another reading for the same sensor and time.
+- A sensor that has only errors has no temperature readings.
+
+If there were any errors, the report counts them, once for each sensor and time. That covers the whole of the logs, whether or not a planting was there.
+
+```text
+Readings through 2026-03-03 00:00 UTC
+Error values left out: 2 from bench, 1 from frame
+```
+
 ## A light meter that sleeps at night
 
 A log can't show that a silence was dark, so one simple rule decides. A gap in the light readings is a night when all of these hold:
@@ -146,7 +165,8 @@ The proofs are about the values that were read from your files, and the totals a
 | Proved for every input | Where the proof stops |
 |-|-|
 | A temperature becomes the same value in Celsius and in Fahrenheit, and so does a quota in C-days and in F-days. | Reading a number and its unit from text is only tested, and so is the size of a C-day, a chill-hour and a mol. |
-| Sorting a sensor's readings loses none and adds none, and keeps a repeat once. It refuses them exactly when two differ for the same time. | Reading the rows, and refusing a bad one with its line number, is only tested. So is settling or refusing a time that the clocks showed twice. |
+| No error value is among the temperatures that lines are drawn between. | Reading the list and passing it to this code is only tested. So are keeping every other reading, counting the errors, and that the report is the same whichever value a probe wrote. |
+| Sorting a sensor's good readings loses none and adds none, and keeps a repeat once. It refuses them exactly when two differ for the same time. | Reading the rows, and refusing a bad one with its line number, is only tested. So is settling or refusing a time that the clocks showed twice. |
 | On any piece of a line, warmth and chill are split at the exact crossing, and a piece that stays on one side counts in full. | |
 | A total is the exact sum of its stays, and a stay's is that of each of its sensor's lines' parts inside it, taken once. Each moment from the sowing to the report's end is in exactly one stay. A total stands still during a gap, and never has more hours of chill than have passed. | Rounding it for the report, daily means, the brackets and the rows of moves are only tested. |
 | A planting's totals and quotas count from its sowing, and at each moment use the sensors that its plan and its moves choose. Its choice is only refused if it names a sensor with no such readings, or leaves several open. Warmth is judged by its base, and chill by its own threshold. | Passing the plan's gap limit and the newest reading's time to this code is only tested. So is refusing a move that's out of order. |
@@ -159,4 +179,4 @@ The proofs are about the values that were read from your files, and the totals a
 
 The proofs cover the calls that return, so they don't rule out a crash. Sums are checked for overflow as the program runs, and damaged files are tested.
 
-Besides the examples, the tests draw whole greenhouses, with three sensors, two plantings that move between them, and two overlapping files, in mixed scales and in five time zones, three of whose clocks change. Each planting's report has to be the same however it's written down, and has to match a slow model (src/model.tests) line for line. A drawn meter that sleeps at night has to give the same figures as one that logs zero. Adding moves that keep both sensors has to change nothing but their own rows, and adding planned ones nothing else but the estimate. The tests also draw nights when the clocks go back, and cut each into every pair of files that covers it. Scripts run a year of readings, and of two moves a day, through the built program.
+Besides the examples, the tests draw whole greenhouses, with three sensors that may glitch, two plantings that move between them, and two overlapping files, in mixed scales and in five time zones, three of whose clocks change. Each planting's report has to be the same however it's written down, whichever error values were written, and has to match a slow model (src/model.tests) line for line. A drawn meter that sleeps at night has to give the same figures as one that logs zero. Adding moves that keep both sensors has to change nothing but their own rows, and adding planned ones nothing else but the estimate. The tests also draw nights when the clocks go back, and cut each into every pair of files that covers it. Scripts run a year of readings, of a failing probe, and of two moves a day, through the built program.
