@@ -160,23 +160,37 @@ The rule has limits:
 
 ## What's proved and what's tested
 
-The proofs are about the values that were read from your files, and the totals and times that are worked out from them. Turning text into those values, and the answers into text, is only tested.
+The proofs cover the sums and decisions between reading your files and printing the report. These steps are only tested, and every rule below relies on them:
 
-| Proved for every input | Where the proof stops |
+- Reading the plan and the logs: numbers, units, times, names, and refusing a bad line with its number. That includes the hour that the clocks repeat, and the size of a C-day, a chill-hour and a mol.
+- Handing your gap limit, your error values and the report's end to the proved code.
+- Printing the answers: rounding them, turning a time into a date in your zone, and choosing the rows and marks to show.
+
+| Proved for every input | Only tested |
 |-|-|
-| A temperature becomes the same value in Celsius and in Fahrenheit, and so does a quota in C-days and in F-days. | Reading a number and its unit from text is only tested, and so is the size of a C-day, a chill-hour and a mol. |
-| No error value is among the temperatures that lines are drawn between. | Reading the list and passing it to this code is only tested. So are keeping every other reading, counting the errors, and that the report is the same whichever value a probe wrote. |
-| Sorting a sensor's good readings loses none and adds none, and keeps a repeat once. It refuses them exactly when two differ for the same time. | Reading the rows, and refusing a bad one with its line number, is only tested. So is settling or refusing a time that the clocks showed twice. |
-| On any piece of a line, warmth and chill are split at the exact crossing, and a piece that stays on one side counts in full. | |
-| A total is the exact sum of its stays, and a stay's is that of each of its sensor's lines' parts inside it, taken once. Each moment from the sowing to the report's end is in exactly one stay. A total stands still during a gap, and never has more hours of chill than have passed. | Rounding it for the report, daily means, the brackets and the rows of moves are only tested. |
-| A planting's totals and quotas count from its sowing, and at each moment use the sensors that its plan and its moves choose. Its choice is only refused if it names a sensor with no such readings, or leaves several open. Warmth is judged by its base, and chill by its own threshold. | Passing the plan's gap limit and the newest reading's time to this code is only tested. So is refusing a move that's out of order. |
-| A move that keeps a sensor leaves its stays as they were. A planned move changes no total, and nothing about which moments are in gaps. | That the printed figures and dates then stay the same is only tested. |
-| A milestone is reached exactly when all of its quotas are met, and is timed to the millisecond when the last one was. It's never met before one that's listed above it. | Turning that time into a date in your zone is only tested. |
-| A milestone is flagged as uncertain exactly when the readings that it needs have a gap, inside one of its stays, between the sowing and then. For an estimate, it's between the sowing and the report's end. | Printing the flag, the count of gaps and the `*` of `--daily` is only tested. |
-| Only a gap is ever taken for a night, so a night adds nothing to a total, and makes later dates uncertain as any gap does. | Which gaps are nights, and counting them in the means, is only tested. |
-| The days of `--daily` cover the planting's time once, so before rounding they add up to its totals. | That they're cut at your midnights is only tested. |
-| What's left of a quota is the quota less the total, and no estimate is before the sowing. | The paces, the planned stays that a quota comes to, and the estimated date are only tested. |
+| A temperature has the same value in Celsius and in Fahrenheit, and so does a quota in C-days and in F-days. | |
+| No line is drawn to or from an error value. | That every other reading is kept, the count of errors, and that the report is the same whichever value a probe wrote. |
+| Sorting a sensor's good readings loses none and adds none. A repeat counts once, and the readings are refused exactly when two differ for the same time. | |
+| A line that crosses your threshold is split at the exact crossing. One that stays on one side counts in full. | |
+| A total is the exact sum of the lines inside the planting's stays. Nothing before the sowing counts, and no moment counts twice. | The daily means, the brackets and the warmth at each move. |
+| A gap adds nothing, and there are never more hours of chill than have passed. | |
+| At each moment, a planting uses the sensors that its plan and its moves choose. Warmth is judged by its base, and chill by its own threshold. | |
+| A choice of sensors is only refused if one that's named has no readings of that kind, or if several could be meant. | Refusing a move that's out of order. |
+| A move that keeps a sensor doesn't end the stay with it. A planned move changes no total and no gap. | That the printed figures and dates then stay the same. |
+| A milestone is reached exactly when its last quota is met, to the millisecond, and never before one that's listed above it. | |
+| A milestone is uncertain exactly when the readings that it needs had a gap during the planting's stays, before it was reached. An estimate is uncertain exactly when they've had one so far. | The count of gaps, and the `*` of `--daily`. |
+| Only a gap is ever taken for a night. So a night adds nothing to a total, and makes later dates uncertain. | Which gaps are nights, and counting them in the means. |
+| Before rounding, the days of `--daily` add up to the planting's totals. | That they're cut at your midnights. |
+| What's left of a quota is the quota less the total, and no estimate is before the sowing. | The paces, which planned stays are used, and the estimated date. |
 
-The proofs cover the calls that return, so they don't rule out a crash. Sums are checked for overflow as the program runs, and damaged files are tested.
+**A date with no mark can still have lost time.** Only a wait that's longer than your limit is a gap. If a stay begins before its sensor's first reading, or ends after its last, a shorter wait there adds nothing and marks nothing.
 
-Besides the examples, the tests draw whole greenhouses, with three sensors that may glitch, two plantings that move between them, and two overlapping files, in mixed scales and in five time zones, three of whose clocks change. Each planting's report has to be the same however it's written down, whichever error values were written, and has to match a slow model (src/model.tests) line for line. A drawn meter that sleeps at night has to give the same figures as one that logs zero. Adding moves that keep both sensors has to change nothing but their own rows, and adding planned ones nothing else but the estimate. The tests also draw nights when the clocks go back, and cut each into every pair of files that covers it. Scripts run a year of readings, of a failing probe, and of two moves a day, through the built program.
+The proofs don't rule out a crash or a slow run. Sums are checked for overflow as the program runs, and damaged files are tested.
+
+Besides the examples, the tests draw whole greenhouses at random. Each has three sensors that may glitch, two plantings that move between them, and two overlapping files in mixed scales. It's in one of five time zones, three of whose clocks change.
+
+- Each planting's report has to match a slow model (src/model.tests) line for line. It has to be the same however the readings are written down, and whichever error values were written.
+- A meter that sleeps at night has to give the same figures as one that logs zero.
+- Moves that keep both sensors may only add their own rows. Planned moves may also change the estimate.
+
+The tests also draw nights when the clocks go back, and cut each into every pair of files that covers it. Scripts run a year of readings, of a failing probe, and of two moves a day, through the built program.
