@@ -48,3 +48,73 @@ Each of these is as README.md or NOTES.md describes, or is left open by them, bu
 7. **Some damage reads as data.** Under `temperature (C)`, a last row that's cut from `20` to `2`, with no newline, counts as 2C. Ditto marks (`"`) in the notes of two rows make one CSV cell, so the second row's reading is lost. One row dated 2062 becomes the report's end, and takes the estimate away.
 8. **Daytime paces run high.** A thermometer that's silent from 18:00 to 06:00 is given 10.0 C-days a day while its total gains 5. A sleeping light meter's first day shows 4.3 mol, but "8.6 a day", until midnight.
 9. **A log of bare dates is refused where the clocks skip midnight,** as for `2026-09-06` in America/Santiago.
+
+## 2027-01-08, at 01dd4c1
+A second review, of the same code, that looks where the first didn't. I found two bugs. Each gives a wrong answer with exit 0, though only in a narrow case.
+
+### What I tried
+- Offsets on only some rows of the repeated hour. That includes 4,000 drawn nights in two to four files, where I added an offset only when the program asked for one. All were right but one, which was refused for a conflict that it didn't have (bug 1).
+- Estimates beside milestones that are reached, when temperature and light end at different times.
+- 10,000 plans and logs spoiled with wide characters, escapes and stray separators. None panicked, or printed an escape.
+- Text that resembles a time, a zone or a number, line numbers after blank lines and cells of two lines, and `-` given twice.
+- A year of unrounded readings every minute, with 730 moves that are already made, or ten milestones, or `--daily`, or 365 recent days (1.1 s at most). A year in 8,760 files took under a second.
+
+### Bug 1: adding the offset that's asked for makes overlapping readings count twice
+```text
+zone: Europe/London
+gap limit: 1h
+planting: Pea
+sown: 2026-10-25 00:30
+base: 10C
+milestone Chilled: 1 chill-hours
+```
+
+a.csv and b.csv are the same export:
+
+```text
+time,temperature
+2026-10-25 01:10,5C
+2026-10-25 01:40,4C
+```
+
+`warmth plan.txt a.csv b.csv` says that a.csv:2 "needs an offset such as +01:00". Change that row's time to `2026-10-25 01:10+01:00`, and run it again.
+
+- **Right:** 0.5 chill-hours and no milestone, as a.csv gives alone, or else a request for an offset in b.csv. NOTES.md says that a repeated reading counts once, and that a file doesn't carry on from an earlier one if its first row repeats a reading.
+- **Seen:** b.csv's rows are put an hour later. The report runs through 01:40 GMT, with 1.5 chill-hours and "reached Chilled on 2026-10-25", which has no mark.
+
+Offsets in one file can lose time too. With the same plan and 5C in every row, give a.csv the times `00:30`, `01:15+01:00` and `01:00+00:00` of that date, and b.csv `01:45` and `02:30`.
+
+- **Right:** 3.0 chill-hours and no gap, since b.csv carries on from a file that stopped in that hour. The program gives that if the offsets are left out, or if the five rows are in one file.
+- **Seen:** 1.5 chill-hours, and a gap of 1.5 hours that never happened, which marks later dates as uncertain.
+
+### Bug 2: the next milestone is estimated before the one that it follows
+```text
+gap limit: 36h
+planting: Pea
+sown: 2026-03-01 08:00
+base: 10C
+milestone Sprouted: 35 mol
+milestone Leaves: 32 C-days
+```
+
+```text
+time,sensor,temperature,light
+2026-03-01 08:00,bench,20C,100umol
+2026-03-02 08:00,bench,20C,100umol
+2026-03-03 08:00,bench,20C,100umol
+2026-03-04 08:00,bench,20C,100umol
+2026-03-05 12:00,bench,,100umol
+```
+
+- **Right:** "Leaves around 2026-03-05". Leaves needs Sprouted's 35 mol too, and that wasn't met until the 5th. NOTES.md lets an estimate be before the report's end, but says that the slowest quota decides, and that a milestone is never reached before those above it.
+- **Seen:** "reached Sprouted on 2026-03-05", and under it "next Leaves around 2026-03-04".
+
+One milestone of `35 mol, 32 C-days` gets the 4th too, and so does a last temperature that's a listed error value. It also happens in an hourly log with `gap limit: 3h`, where light stops at 22:00 and temperature goes on to 01:00.
+
+### For the owner to decide
+These are besides the nine above, worst first.
+
+1. **One sensor's rows don't settle another's repeated hour.** In one London log that's oldest first, the bench writes 01:10, 01:50 and 01:10, and then the frame writes 01:30. The frame's row is put in the first hour. With its other rows at 00:50 and 03:10, and a limit of 2h, it gets a false gap of 2.7 hours. NOTES.md says that each sensor goes by its own rows, but README.md only warns of a log that never shows the clocks going back, and this one does.
+2. **Ten minutes of readings can set a planned place's pace.** A new probe in the frame wrote 30C at 11:50 and 12:00. The estimate ran on at "20.0 a day" for three weeks, with no mark. A planned stay's line doesn't show its recent hours, as the present one's does.
+3. **A range of hours is read as an offset.** `moved: 2026-03-02 08:00-18:00 to frame` is accepted, as a move for good at 02:00 UTC on the 3rd. In a log, `2026-03-01 14-10` is the midnight that starts the 2nd.
+4. **Some numbers that loggers write refuse the whole report.** They are `-0.1umol` from a meter in the dark, `.5`, and a float such as `3.05e-05`. Under `temperature (C)`, that last one is said to need "C or F after the number".
