@@ -1361,3 +1361,22 @@ test "errors at a time that the clocks showed twice are counted for each hour" w
     each("plan log", "plan log log"),
   ).stdout.contains("\nError values left out: 2 from unnamed\n")
 }
+
+const daily_pea = "gap limit: 24h\nplanting: Pea\nsown: 2026-03-01\nbase: 10C\n"
+
+test "a misnamed column neither merges two probes nor hides a quantity" with scenarios {
+  two_probes = """
+    time,sensor id,temperature
+    2026-03-01 00:00,bench,20C
+    2026-03-01 00:01,fridge,0C
+    2026-03-02 00:00,bench,20C
+    2026-03-02 00:01,fridge,0C
+    """
+
+  expect warmth(daily_pea, two_probes)
+    == refused("log:1: the heading 'sensor id' should be 'sensor'")
+
+  beside_light = "time,Temp_C,light\n2026-03-01 00:00,20,100umol\n2026-03-02 00:00,20,100umol"
+  expect warmth(daily_pea, beside_light)
+    == refused("log:1: the heading 'Temp_C' should be 'temperature', with any unit in brackets")
+}
