@@ -222,6 +222,42 @@ test "no other columns change the readings, whatever they hold" (others: List<(u
   expect read_files(["{headings.join(",")}\n{cells.join(",")}"]) == expected
 }
 
+// Each kind of column, and names that a grower could mean it by.
+const near_names: List<(Text, List<Text>)> = [
+  ("sensor", ["sensor id", "SENSORS", "Sensor_1 (name)"]),
+  ("temperature", ["temp", "Temp (C)", "temperature °C", "TEMPERATUR"]),
+  ("light", ["light_lux", "Light level (lux)", "lighté"]),
+]
+
+test "a heading that's nearly a column's name is ignored beside that column, and else refused" (
+  seed: u64,
+) {
+  var rng = random.new(seed)
+  var headings: List<Text> = ["time", "probe", "tem", "daylight"], misnamed = List<(Text, Text)>()
+  for (name, others) in near_names {
+    is_present = rng.below(3) > 0
+    if is_present { headings.push(name) }
+    for other in others {
+      if rng.below(4) > 0 { continue }
+      headings.push(["", " ", "\u{a0}"][rng.below(3)] + other)
+      if not is_present { misnamed.push((other, name)) }
+    }
+  }
+
+  rng.shuffle(edit headings)
+  line = 1 + rng.below(3)
+  answer = refusal(["\n".repeat(line - 1) + headings.join(",")])
+  if not misnamed.is_empty() {
+    expect misnamed.any(((other, name)) => {
+      answer.starts_with("1.csv:{line}: the heading '{other}' should be '{name}'")
+    })
+  } else if headings.has("temperature") or headings.has("light") {
+    expect answer == "accepted"
+  } else {
+    expect answer == "1.csv:{line}: the heading needs a temperature or a light column"
+  }
+}
+
 fn row_refusal(row: Str) -> Text { refusal(["time,temperature,light\n{row}"]) }
 
 test "a bad row is refused with its line" {
