@@ -111,9 +111,13 @@ time,sensor,temperature,light
 2026-03-01T09:15:00+01:00,roof,,12000lux
 ```
 
-A CSV file needs a `time` column, and `temperature` or `light` or both. Other columns than these and `sensor` are ignored, and an empty cell is no reading. Temperatures are in `C` or `F`, and light is in `umol` (µmol/m²/s), `lux` or `klux`. A heading such as `temperature (F)` gives the unit of bare numbers. Lux is converted as sunlight, at 54 lux to 1 µmol/m²/s, so use `umol` under lamps. Rows may be in any order, and files may overlap.
+A CSV file needs a `time` column, and `temperature` or `light` or both. Other columns than these and `sensor` are ignored, and an empty cell is no reading. Temperatures are in `C` or `F`, and light is in `umol` (µmol/m²/s), `lux` or `klux`. A heading such as `temperature (F)` gives the unit of bare numbers. Lux is converted as sunlight, at 54 lux to 1 µmol/m²/s, so use `umol` under lamps.
 
-The exception is the hour that's repeated when the clocks go back. Times in it need an offset, or else their rows have to be oldest first. If a file begins in that hour, name it after the one that it follows, and you may be asked for an offset on its first row.
+A heading that begins with `sensor`, `temp` or `light`, in any case, is refused if the file has no proper column of that kind. So `sensor id` and `temperature °C` have to be renamed, but beside `sensor`, `sensor battery` is ignored.
+
+**A column of sensors with any other name, such as `probe`, is still ignored, and that merges them into one.** Call it `sensor`.
+
+Rows may be in any order, and files may overlap. The exception is the hour that's repeated when the clocks go back. Times in it need an offset, or else their rows have to be oldest first. If a file begins in that hour, name it after the one that it follows, and you may be asked for an offset on its first row.
 
 Without an offset, that hour has two limits. An offset avoids both.
 

@@ -67,12 +67,33 @@ fn find_column(headings: [Text], wanted: Str) -> Column? {
   found
 }
 
+// A heading that begins with `stem` was probably meant as the column of this name.
+table OptionalColumn | stem: Str | advice: Str {
+  sensor             | "sensor"  | ""
+  temperature        | "temp"    | ", with any unit in brackets"
+  light              | "light"   | ", with any unit in brackets"
+}
+
+// Ignoring a misnamed column would merge the sensors, or lose a quantity, without a word.
+fn refuse_misnamed(headings: [Text]) {
+  for column in OptionalColumn.all {
+    if find_column(headings, column.name) is not none { continue }
+    for heading in headings {
+      written = unicode.trim(heading)
+      if written.lower_ascii().starts_with(column.stem) {
+        fail Invalid("the heading '{written}' should be '{column.name}'{column.advice}")
+      }
+    }
+  }
+}
+
 fn find_columns(headings: [Text]) -> Columns {
   time = find_column(headings, "time") else fail Invalid("the heading needs a time column")
   if not time.unit.is_empty() {
     fail Invalid("give the time zone in the plan or in each time, and not in the heading")
   }
 
+  refuse_misnamed(headings)
   var quantities = List<(Quantity, Column)>()
   for quantity in Quantity.all {
     if find_column(headings, quantity.name) is some(column) { quantities.push((quantity, column)) }

@@ -188,7 +188,9 @@ test "readings that contradict each other are refused" {
 
 test "a bad heading is refused" {
   expect refusal([each("", "when,temperature")]) == "1.csv:1: the heading needs a time column"
-  expect refusal(["time,temp"]) == "1.csv:1: the heading needs a temperature or a light column"
+  expect refusal(["time,heat"]) == "1.csv:1: the heading needs a temperature or a light column"
+  expect refusal(["time,temp"])
+    == "1.csv:1: the heading 'temp' should be 'temperature', with any unit in brackets"
   expect refusal(["time,light,Light (lux)"]) == "1.csv:1: there are two light columns"
   expect refusal(["time (UTC),light"])
     == "1.csv:1: give the time zone in the plan or in each time, and not in the heading"
