@@ -1380,3 +1380,39 @@ test "a misnamed column neither merges two probes nor hides a quantity" with sce
   expect warmth(daily_pea, beside_light)
     == refused("log:1: the heading 'Temp_C' should be 'temperature', with any unit in brackets")
 }
+
+test "a range of hours isn't taken for a move with an offset" with scenarios {
+  plan_text =
+    "zone: Europe/London\n{daily_pea}sensor: bench\nmoved: 2026-03-02 09:00-11:00 to frame"
+  var log = "time,sensor,temperature\n"
+  for day in 1..=3 {
+    log.add("2026-03-0{day} 00:00,bench,20C\n2026-03-0{day} 00:00,frame,5C\n")
+  }
+
+  expect warmth(plan_text, log) == refused(
+    "plan:7: '2026-03-02 09:00-11:00' is a range of hours or has another zone's offset, "
+      + "but one time is wanted, such as 2026-03-01 14:30"
+  )
+}
+
+test "a move may have its own zone's minus offset, and a log any offset" with scenarios {
+  plan_text =
+    "zone: America/New_York\n{daily_pea}sensor: bench\nmoved: 2026-03-02 12:00-05:00 to frame"
+  var log = "time,sensor,sensor battery,temperature (C),temperature max,humidity\n"
+  for day in 1..=3 {
+    log.add("2026-03-0{day} 00:00,bench,98,20,25,60\n2026-03-0{day} 02:00-03:00,frame,71,5,9,80\n")
+  }
+
+  expect warmth(plan_text, log) == CommandResult {
+    stdout: """
+      Readings through 2026-03-03 00:00 EST
+
+      Pea, sown 2026-03-01
+        warmth  15.0 C-days above 10C (bench, frame)
+        chill   12.0 chill-hours below 45F (bench, frame)
+        light   not measured
+        moved   to frame on 2026-03-02, at 15.0 C-days
+
+      """,
+  }
+}
