@@ -110,6 +110,49 @@ test "a move's time is read as a sowing's is" {
     == Plan.parse("plan", in_havana.replace("2026-03-01", when)).plantings[0].sown
 }
 
+// A zone and a day. Then each number of hours that its clocks are behind UTC on that day, with the
+// first and last hours that they show while they are.
+const hours_behind: List<(Text, Text, List<(Int, Int, Int)>)> = [
+  ("UTC", "2026-03-02", [(0, 0, 23)]),
+  ("Europe/Paris", "2026-03-02", []),
+  ("Europe/London", "2026-03-29", [(0, 0, 0)]),
+  ("America/New_York", "2026-03-08", [(5, 0, 1), (4, 3, 23)]),
+  ("America/New_York", "2026-11-01", [(4, 0, 1), (5, 1, 23)]),
+]
+
+fn timed_refusal(zone_name: Str, key: Str, when: Str) -> Text {
+  lines = if key == "sown" { "sown: {when}" } else { "moved: {when} to frame\nsown: 2026-01-01" }
+  refusal("zone: {zone_name}\n" + pea.replace("sown: 2026-03-01", lines))
+}
+
+test "a range of hours is only read as a time if the plan's clocks showed that, at that offset" {
+  (zone_name, date, periods) = each(hours_behind)
+  (key, minutes) = (each("sown", "moved"), each("", ":00"))
+  for from in [0, 1, 2, 3, 8, 23] {
+    for to in [0, 1, 4, 5, 18] {
+      when = "{date} {from.zero_pad(2)}{minutes}-{to.zero_pad(2)}{minutes}"
+      answer = timed_refusal(zone_name, key, when)
+      if periods.any(((behind, first, last)) => behind == to and first <= from <= last) {
+        expect answer == "accepted"
+      } else {
+        expect answer.starts_with("plan:4: '{when}' ") and answer.contains("one time is wanted")
+      }
+    }
+  }
+}
+
+test "only a minus offset has to be the zone's, however it's written" {
+  key = each("sown", "moved")
+  for offset in ["", "Z", "+00:00", "+18", "Z[u-ca=iso8601]", "+03[Etc/GMT-3]", "-03:30"] {
+    expect timed_refusal("America/St_Johns", key, "2026-03-02 08:00{offset}") == "accepted"
+  }
+
+  for offset in ["-03", "-0000", " -18:00", "-18:00[UTC]"] {
+    expect timed_refusal("America/St_Johns", key, "2026-03-02 08:00{offset}")
+      .contains("one time is wanted")
+  }
+}
+
 test "a move that can't be read is refused" {
   text = each("2026-03-02", "2026-03-02 to", "to bench", "2026-03-02 to , light roof")
   expect refusal("{pea}moved: {text}").starts_with("plan:5: '{text}' isn't a move such as ")
