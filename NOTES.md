@@ -47,6 +47,7 @@
 - An error's row keeps its place in the order that settles a repeated hour, so there a good reading in the next row, with the same time, is an hour later. Between files, any error repeats any other, and none repeats a good reading.
 - A reading with a date and no time is at midnight. A row with no temperature and no light is ignored, whatever its time says.
 - A sowing or a move at a time that the clocks showed twice means the first. One that they skipped is read as if they hadn't changed yet.
+- In a sowing or a move, `-00:00` is a minus offset. A range that happens to end in the zone's own offset, as `18:00-00:00` does in UTC, is read as its first time.
 - A period that lies wholly in nights has no mean, which is the exception to rule 8. Readings of zero do count as measured, and give a mean of 0.
 - A night outside a planting's stays counts toward a pace whose recent days reach it. Like any gap outside them, it marks no date.
 - A sensor's pace is its mean over its last `recent days` × 24 hours, whether or not the planting was there. A quota runs on from the present sensor's last reading, or from the report's end if that sensor has fallen into a gap, or from the stay's start if that's later. The slowest quota decides.

@@ -62,6 +62,8 @@ planting: Columbine
 | `moved` | `TIME to SENSOR`, or `TIME to SENSOR, light SENSOR`, as often as you like | it stays where it was sown |
 | `milestone NAME` | Quotas since sowing, in `C-days`, `F-days`, `chill-hours` or `mol` (of light per m²) | no milestones |
 
+`sown` and `moved` take one time, and not a range of hours. Since `08:00-18:00` looks like a time with an offset, a minus offset is refused unless your `zone` has that offset at that moment. `Z` and plus offsets are always allowed. To put a planting out for the day, write two moves.
+
 List milestones in order. One is reached when its quotas, and those of the milestones above it, are all met.
 
 ## Moving a planting

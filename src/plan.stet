@@ -179,12 +179,30 @@ fn Setting.recent_days(self) -> RecentDays {
   fail @expected("a number of days such as 7")
 }
 
+// This goes by the text of a time that has an offset, since the number in "18:00-00:00" has no
+// sign. A tag such as "[Etc/GMT-3]" may follow the offset.
+fn is_offset_minus(text: Str) -> Bool {
+  (untagged, _) = text.cut('[')
+  untagged.bytes.last_where(byte => not byte.is_digit() and byte != ':') == '-'
+}
+
 fn Setting.instant(self, clocks: Zone) -> Instant {
   parsed = zone.parse_iso8601(@value) else fail @expected("a date such as 2026-03-01")
-  match parsed.moment_in(clocks) {
+  at = match parsed.moment_in(clocks) {
     // Some zones change their clocks at midnight, and a day there still has a first moment.
-    :unique(moment) | :ambiguous(moment, _) | :skipped(_, moment) => moment.ms()
+    :unique(moment) | :ambiguous(moment, _) | :skipped(_, moment) => moment
   }
+
+  if parsed.offset is some(seconds)
+      and is_offset_minus(@value)
+      and seconds != clocks.offset_at(at).seconds {
+    fail @place.mistake(
+      "'{@value}' is a range of hours or has another zone's offset, "
+        + "but one time is wanted, such as 2026-03-01 14:30"
+    )
+  }
+
+  at.ms()
 }
 
 // Reads "TIME to SENSOR" or "TIME to SENSOR, light SENSOR". A name may have commas, or " to ".
