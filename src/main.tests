@@ -1416,3 +1416,51 @@ test "a move may have its own zone's minus offset, and a log any offset" with sc
       """,
   }
 }
+
+// Each file's rows are "HH:MM,TEMPERATURE", on the night when London's clocks go back.
+fn long_night(first: [Str], second: [Str]) -> CommandResult {
+  plan_text = """
+    zone: Europe/London
+    gap limit: 1h
+    planting: Pea
+    sown: 2026-10-25 00:30
+    base: 10C
+    milestone Chilled: 1 chill-hours
+    """
+
+  logs = [first, second].map(rows => {
+    "time,temperature\n" + rows.map(row => "2026-10-25 {row}\n").join("")
+  })
+
+  var outcome = CommandResult {}
+  scenarios.run(
+    main,
+    autostart: false,
+    files: [("plan", plan_text), ("a", logs[0]), ("b", logs[1])],
+    () => { outcome = run_command("plan a b") },
+  )
+
+  outcome
+}
+
+test "an offset in one copy of an export doesn't put the other an hour later" with scenarios {
+  expect long_night(["01:10+01:00,5C", "01:40,4C"], ["01:10,5C", "01:40,4C"]) == refused(
+    "b:2: the clocks showed '2026-10-25 01:10' twice, so it needs an offset such as +01:00"
+  )
+}
+
+test "a file carries on from one whose last rows have offsets" with scenarios {
+  expect long_night(["00:30,5C", "01:15+01:00,5C", "01:00+00:00,5C"], ["01:45,5C", "02:30,5C"])
+    == CommandResult {
+      stdout: """
+        Readings through 2026-10-25 02:30 GMT
+
+        Pea, sown 2026-10-25
+          warmth   0.0 C-days above 10C
+          chill    3.0 chill-hours below 45F
+          light    not measured
+          reached  Chilled on 2026-10-25
+
+        """,
+    }
+}
