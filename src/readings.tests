@@ -1,4 +1,4 @@
-import random
+import random { Rng }
 import time
 import tzdata
 
@@ -171,6 +171,70 @@ test "no overlap, cut or order of files moves a reading while the clocks go back
 
   misses_the_hour = rows.all(row => not row.starts_with("01:"))
   expect_same_or_refused([long_night(rows.reversed())], whole, is_clear: misses_the_hour)
+}
+
+// Gives some of the rows the offset that they're read with when their file is alone.
+fn spelled_out(rows: [Text], edit rng: Rng) -> List<Text> {
+  alone = read_files([long_night(rows)])
+  var spelled = copy rows
+  for i, row in rows {
+    if rng.below(3) == 0 { continue }
+    spelled[i] = "{row[..5]}+01:00{row[5..]}"
+    log = long_night(spelled)
+    if refusal([log]) != "accepted" or read_files([log]) != alone {
+      spelled[i] = "{row[..5]}Z{row[5..]}"
+    } else if row.starts_with("01") and rng.below(2) == 0 {
+      spelled[i] = "00{row[2..5]}Z{row[5..]}"
+    }
+  }
+
+  expect read_files([long_night(spelled)]) == alone
+  spelled
+}
+
+type Answer = accepted(Readings) | refused(Text)
+
+fn answer_for(files: [List<Text>]) -> Answer {
+  logs = files.map(rows => long_night(rows))
+  :accepted(read_files(logs.map(log => log[..])) catch e { return :refused(e.text()) })
+}
+
+test "a file is read the same way whether or not another's rows have offsets" (
+  night: [Logged; 8],
+  seed: u64,
+) {
+  var rng = random.new(seed)
+  rows = night_rows(night)
+  for end in 1..=rows.size {
+    (bare, spelled) = (copy rows[..end], spelled_out(rows[..end], edit rng))
+    for start in 0..rows.size {
+      later = copy rows[start..=start + rng.below(rows.size - start)]
+      expect answer_for([spelled, later]) == answer_for([bare, later])
+      expect answer_for([later, spelled]) == answer_for([later, bare])
+    }
+  }
+}
+
+test "a second copy of any file of a log changes no reading, or is refused" (
+  night: [Logged; 8],
+  seed: u64,
+) {
+  var rng = random.new(seed), files = List<List<Text>>()
+  for row in night_rows(night) {
+    if files.is_empty() or rng.below(3) == 0 { files.push([]) }
+    files[files.size - 1].push(row)
+  }
+
+  :accepted(once) = answer_for(files) else return
+  for original in files {
+    for position in 0..=files.size {
+      for second_copy in [original, spelled_out(original, edit rng)] {
+        if answer_for(files[..position] + [second_copy] + files[position..]) is :accepted(twice) {
+          expect twice == once
+        }
+      }
+    }
+  }
 }
 
 test "a file of light doesn't follow on from a file of temperatures" {
