@@ -110,7 +110,12 @@ fn parse_time(text: Str, clocks: Zone, place: Place) -> RowTime {
   parsed =
     zone.parse_iso8601(text) else fail Invalid("'{text}' isn't a time such as 2026-03-01 14:30")
   match parsed.moment_in(clocks) {
-    :unique(moment) => RowTime { first: moment.ms(), second: moment.ms() }
+    :unique(moment) => if parsed.offset is not none
+        and clocks.to_moment(clocks.to_local(moment)) is :ambiguous(first, second) {
+      RowTime { first: first.ms(), second: second.ms(), is_second: moment >= second }
+    } else {
+      RowTime { first: moment.ms(), second: moment.ms() }
+    }
     :skipped(_, _) => fail Invalid("the clocks skipped '{text}'")
     :ambiguous(first, second) => RowTime {
       first: first.ms(),

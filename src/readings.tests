@@ -102,6 +102,14 @@ test "an offset on a file's first row settles the rest" {
   expect read_files([long_night(rows[..3]), later]) == read_files([long_night(rows)])
 }
 
+test "a file that opens in a repeated hour can show the clocks going back with an offset" {
+  other = long_night(["00:40,1C,", "01:20{each("", "+01:00")},1C,", "02:30,1C,"])
+  expect read_files([other, long_night(["01:40,2C,", "01:10Z,3C,"])])
+    == read_files([other, long_night(["01:40+01:00,2C,", "01:10Z,3C,"])])
+  expect refusal([other, long_night(["01:10,2C,", "01:50Z,3C,", "01:30Z,3C,"])])
+    == needs_offset("2.csv:2", "01:10")
+}
+
 test "no other sensor or year has a say in a repeated time" {
   heading = "time,sensor,temperature\n"
   other = heading + each("2026-10-25 01:40,b,1C", "2025-10-26 01:40,a,1C")

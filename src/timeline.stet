@@ -5,9 +5,15 @@ import ./readings { Quantity }
 import ./series { Instant }
 import ./units { Level }
 
-// The instants that a written time could mean. They're the same unless the clocks showed it twice,
-// and then `doubt` is what to tell the grower if there's no choosing between them.
-pub data RowTime { first: Instant, second: Instant, doubt: Mistake? = none }
+// The instants at which the clocks showed a row's time, which differ only in a repeated hour. There
+// an offset says whether it `is_second`. A time without one has a `doubt`, which is what to tell
+// the grower if there's no choosing between them.
+pub data RowTime {
+  first: Instant,
+  second: Instant,
+  is_second: Bool = false,
+  doubt: Mistake? = none,
+}
 
 // Both times are in the one hour that the clocks repeated.
 fn RowTime.shares_hour(self, other: RowTime) -> Bool {
@@ -28,35 +34,40 @@ fn Placed.can_precede(self, row: Row, at: Instant) -> Bool {
 
 pub type Timeline {
   latest: Map<Text, Placed> = Map(),
-  shown_twice: List<Row> = [],  // These are all the rows in a repeated hour.
-  openers: List<Row> = [],      // These are those of them that follow no other row.
+  shown_twice: List<Placed> = [],  // These are all the rows in a repeated hour.
+  openers: List<Row> = [],  // These are those of them with no offset that follow no other row.
 }
 
 pub fn Timeline.new() -> Timeline { Timeline {} }
 
 // A file carries on from an earlier one if that stopped in the same repeated hour, with the same
-// quantities, and the two don't seem to overlap.
+// quantities, and the two don't seem to overlap. One that begins with an offset has no need to.
 fn Timeline.carries_on(self, earlier: Row, row: Row, columns: [Quantity]) -> Bool {
-  earlier.time.shares_hour(row.time)
+  row.time.doubt is not none
+    and earlier.time.shares_hour(row.time)
     and earlier.levels.all(((quantity, _)) => columns.has(quantity))
     and not @same_hour(row).any(other => {
-      other.time.first == row.time.first and other.levels.any(level => row.levels.has(level))
+      other.row.time.first == row.time.first
+        and other.row.levels.any(level => row.levels.has(level))
     })
 }
 
 // The sensor's rows in this row's repeated hour, from every file.
-fn Timeline.same_hour(self, row: Row) -> List<Row> {
-  @shown_twice.filter(other => other.sensor == row.sensor and other.time.shares_hour(row.time))
+fn Timeline.same_hour(self, row: Row) -> List<Placed> {
+  @shown_twice.filter(
+    other => other.row.sensor == row.sensor and other.row.time.shares_hour(row.time)
+  )
 }
 
 // Returns the row's time. `columns` has the quantities that its file has columns for.
 pub fn Timeline.add(edit self, row: Row, columns: [Quantity]) -> Instant {
   claim if succeeds { result == row.time.first or result == row.time.second }
 
-  var at = row.time.first, given = row.levels.map(((quantity, _)) => quantity)
+  var at = if row.time.is_second { row.time.second } else { row.time.first }
+  var given = row.levels.map(((quantity, _)) => quantity)
   if @latest.get(row.sensor) is some(previous)
       and (previous.row.file == row.file or @carries_on(previous.row, row, columns)) {
-    if not previous.can_precede(row, at) { at = row.time.second }
+    if row.time.doubt is not none and not previous.can_precede(row, at) { at = row.time.second }
 
     // A row in a repeated hour has to be in order with the rows on both sides of it.
     if row.time.doubt is some(doubt) and not previous.can_precede(row, at) { fail doubt }
@@ -69,9 +80,21 @@ pub fn Timeline.add(edit self, row: Row, columns: [Quantity]) -> Instant {
     @openers.push(row)
   }
 
-  if row.time.doubt is not none { @shown_twice.push(row) }
-  @latest[row.sensor] = Placed { row, at, given }
+  placed = Placed { row, at, given }
+  if row.time.first != row.time.second { @shown_twice.push(placed) }
+  @latest[row.sensor] = placed
   at
+}
+
+// Rows with offsets may just be out of order, which doesn't show the clocks going back.
+fn shows_going_back(rows: [Placed]) -> Bool {
+  for i in 1..rows.size {
+    (above, time) = (rows[i - 1], rows[i].row.time)
+    is_in_order = time.doubt is not none or above.at < rows[i].at
+    if is_in_order and time.first < above.row.time.first { return true }
+  }
+
+  false
 }
 
 // A file that opens in a repeated hour was taken to open before the clocks went back. If another
@@ -79,8 +102,8 @@ pub fn Timeline.add(edit self, row: Row, columns: [Quantity]) -> Instant {
 pub fn Timeline.doubt(self) -> Mistake? {
   for opener in @openers {
     rows = @same_hour(opener)
-    own_times = rows.filter(row => row.file == opener.file).map(row => row.time.first)
-    if own_times.size < rows.size and own_times.is_sorted() { return opener.time.doubt }
+    own = rows.filter(placed => placed.row.file == opener.file)
+    if own.size < rows.size and not shows_going_back(own) { return opener.time.doubt }
   }
 
   none
