@@ -18,6 +18,7 @@
 12. A planned move changes no total, and no milestone that's reached.
 13. An error value is never used as a temperature: the report is the same whichever of the listed values my probe wrote.
 14. A plan with no `error values` line has no errors, and isn't slowed by looking for them.
+15. A second copy of a file never counts a reading twice, even if one copy spells out offsets that the file alone is read with: I get the same report, or a refusal.
 
 ## Other rules
 - Warmth counts from the sowing, even before a cold quota is met. The milestone still waits for the cold.
@@ -42,7 +43,8 @@
 - An error is counted even if its sensor has a good reading for the same time, or if it's later than the report's end. Logs with nothing but errors are refused, as having no readings.
 - Sensor names ignore case. Rows that name none come from the sensor `unnamed`. A plan that names a sensor with no readings, or leaves a choice of sensors open, is refused.
 - A reading at a local time that the clocks skipped is refused. A time that they showed twice means the first of the two that's after the sensor's previous row in that file. It's refused if neither is, or if the sensor's next row there is earlier. A row of light may share its time with the row of temperature before it, or the other way round.
-- If a sensor's rows in a file begin in that repeated hour, they carry on from an earlier file whose rows stopped in it, unless that one's last row has a quantity that this file lacks, or this file's first repeats a reading. Otherwise they begin before the clocks went back. That's refused if another file has the sensor's rows in that hour, unless this file's own times go back.
+- If a sensor's rows in a file begin in that repeated hour, they carry on from an earlier file whose rows stopped in it, unless that one's last row has a quantity that this file lacks, or this file's first repeats a reading. Otherwise they begin before the clocks went back. That's refused if another file has the sensor's rows in that hour, unless this file's own times go back. All of this holds whether or not the other rows have offsets, but a first row that has one is settled by it. Rows with offsets that are just out of order don't count as going back.
+- A file that would carry on is refused if another has the same rows in that hour and puts them at other times, or if the one that it follows is given twice before it, with other rows of that hour between.
 - While the clocks go back, a row with no offset that repeats the last is an hour later. A log that never shows them going back is in the first of the two hours. Rule 7 doesn't count either as a guess.
 - An error's row keeps its place in the order that settles a repeated hour, so there a good reading in the next row, with the same time, is an hour later. Between files, any error repeats any other, and none repeats a good reading.
 - A reading with a date and no time is at midnight. A row with no temperature and no light is ignored, whatever its time says.

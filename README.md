@@ -119,12 +119,14 @@ A heading that begins with `sensor`, `temp` or `light`, in any case, is refused 
 
 **A column of sensors with any other name, such as `probe`, is still ignored, and that merges them into one.** Call it `sensor`.
 
-Rows may be in any order, and files may overlap. The exception is the hour that's repeated when the clocks go back. Times in it need an offset, or else their rows have to be oldest first. If a file begins in that hour, name it after the one that it follows, and you may be asked for an offset on its first row.
+Rows may be in any order, and files may overlap. The exception is the hour that's repeated when the clocks go back. Times in it need an offset, or else their rows have to be oldest first. If a file begins in that hour, name it after the one that it follows, and you may be asked for an offset on its first row. That's so even if the other files have offsets, so two copies of an export may each need one.
 
-Without an offset, that hour has two limits. An offset avoids both.
+Without an offset, that hour has four limits. An offset avoids them all.
 
 - A row that repeats the last is taken as an hour later, as an hourly logger would write it. So a logger that writes a row twice can have the rest of that hour moved, or be refused.
 - A log that never shows the clocks going back is taken to be in the first of the two hours.
+- Each sensor goes by its own rows. One whose rows never show the clocks going back is in the first hour, even if another's in the same file do.
+- A retry with the same time as an error value is taken as an hour later.
 
 ## A probe that glitches
 

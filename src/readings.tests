@@ -110,6 +110,17 @@ test "a file that opens in a repeated hour can show the clocks going back with a
     == needs_offset("2.csv:2", "01:10")
 }
 
+test "a file that carries on is only refused for a copy that could move it" {
+  first = long_night(["00:40,1C,", "01:20,2C,"])
+  second = long_night(["01:10,3C,"])
+  third = long_night(["01:40,4C,", "02:10,5C,"])
+  expect refusal([first, second, long_night(["01:10+01:00,3C,"])])
+    == needs_offset("2.csv:2", "01:10")
+  expect refusal([first, second, first, third]) == needs_offset("4.csv:2", "01:40")
+  expect read_files([first, first, second, long_night(["01:10Z,3C,"]), third, first])
+    == read_files([first, second, third])
+}
+
 test "no other sensor or year has a say in a repeated time" {
   heading = "time,sensor,temperature\n"
   other = heading + each("2026-10-25 01:40,b,1C", "2025-10-26 01:40,a,1C")
@@ -233,13 +244,16 @@ test "a second copy of any file of a log changes no reading, or is refused" (
     files[files.size - 1].push(row)
   }
 
-  :accepted(once) = answer_for(files) else return
-  for original in files {
+  :accepted(whole) = answer_for(files) else return
+  for index, original in files {
     for position in 0..=files.size {
-      for second_copy in [original, spelled_out(original, edit rng)] {
-        if answer_for(files[..position] + [second_copy] + files[position..]) is :accepted(twice) {
-          expect twice == once
-        }
+      for extra in [original, spelled_out(original, edit rng)] {
+        var named = files[..position] + [extra] + files[position..]
+        :accepted(twice) = answer_for(named) else continue
+
+        // The order of files matters, so the second copy is the one that's named second.
+        _ = named.remove(max(position, index + 1))
+        expect twice == if answer_for(named) is :accepted(once) { once } else { whole }
       }
     }
   }

@@ -36,6 +36,7 @@ pub type Timeline {
   latest: Map<Text, Placed> = Map(),
   shown_twice: List<Placed> = [],  // These are all the rows in a repeated hour.
   openers: List<Row> = [],  // These are those of them with no offset that follow no other row.
+  followers: List<Row> = [],  // These are those that carry on from another file.
 }
 
 pub fn Timeline.new() -> Timeline { Timeline {} }
@@ -76,6 +77,8 @@ pub fn Timeline.add(edit self, row: Row, columns: [Quantity]) -> Instant {
     if at == previous.at {
       for quantity in previous.given { given.push_unique(quantity) }
     }
+
+    if previous.row.file != row.file { @followers.push(row) }
   } else if row.time.doubt is not none {
     @openers.push(row)
   }
@@ -97,6 +100,30 @@ fn shows_going_back(rows: [Placed]) -> Bool {
   false
 }
 
+// Both have the same readings, at times that are the same by `time`.
+fn are_copies(a: [Placed], b: [Placed], time: fn(Placed) -> Instant) -> Bool {
+  a.size == b.size and every i in 0..a.size {
+    time(a[i]) == time(b[i]) and a[i].row.levels == b[i].row.levels
+  }
+}
+
+// Carrying on isn't safe if a copy of the follower's file was put at other times. Nor is it if the
+// file that it follows was given twice with another between, since it may follow that one.
+fn Timeline.is_upset_by_copy(self, follower: Row) -> Bool {
+  rows = @same_hour(follower)
+  files = rows.chunks_by(placed => placed.row.file)
+  position = files.count(file => file[0].row.file < follower.file)
+  (own, followed) = (files[position], files[position - 1])
+
+  has_moved_copy = files.any(file => {
+    are_copies(file, own, placed => placed.row.time.first)
+      and not are_copies(file, own, placed => placed.at)
+  })
+
+  is_followed = files[..position].map(file => are_copies(file, followed, placed => placed.at))
+  has_moved_copy or not is_followed.is_sorted()
+}
+
 // A file that opens in a repeated hour was taken to open before the clocks went back. If another
 // file has rows in that hour, that's only safe where this one shows them going back.
 pub fn Timeline.doubt(self) -> Mistake? {
@@ -106,5 +133,5 @@ pub fn Timeline.doubt(self) -> Mistake? {
     if own.size < rows.size and not shows_going_back(own) { return opener.time.doubt }
   }
 
-  none
+  @followers.first_where(follower => @is_upset_by_copy(follower))?.time.doubt
 }
