@@ -1464,3 +1464,70 @@ test "a file carries on from one whose last rows have offsets" with scenarios {
         """,
     }
 }
+
+test "an estimate isn't before the milestone above it, when temperature lags light" with scenarios {
+  plan_text = """
+    gap limit: 36h
+    planting: Pea
+    sown: 2026-03-01 08:00
+    base: 10C
+    milestone Sprouted: 35 mol
+    milestone Leaves: 32 C-days
+    """
+
+  log = """
+    time,sensor,temperature,light
+    2026-03-01 08:00,bench,20C,100umol
+    2026-03-02 08:00,bench,20C,100umol
+    2026-03-03 08:00,bench,20C,100umol
+    2026-03-04 08:00,bench,20C,100umol
+    2026-03-05 12:00,bench,,100umol
+    """
+
+  expect warmth(plan_text, log) == CommandResult {
+    stdout: """
+      Readings through 2026-03-05 12:00 UTC
+
+      Pea, sown 2026-03-01
+        warmth   30.0 C-days above 10C (bench)
+        chill    0.0 chill-hours below 45F (bench)
+        light    36.0 mol, 8.6 a day (bench)
+        reached  Sprouted on 2026-03-05
+        next     Leaves around 2026-03-05
+                 2.0 C-days to go, at 10.0 a day over 72.0 recent hours
+
+      """,
+  }
+}
+
+test "an estimate isn't before its own quota was met, when light lags temperature" with scenarios {
+  plan_text = """
+    gap limit: 3h
+    planting: Pea
+    sown: 2026-03-01 16:00
+    base: 10C
+    milestone Sprouted: 4.25 C-days, 2.5 mol
+    """
+
+  log = """
+    time,sensor,temperature,light
+    2026-03-01 16:00,bench,22C,100umol
+    2026-03-01 19:00,bench,22C,100umol
+    2026-03-01 22:00,bench,22C,100umol
+    2026-03-02 01:00,bench,22C,
+    """
+
+  expect warmth(plan_text, log) == CommandResult {
+    stdout: """
+      Readings through 2026-03-02 01:00 UTC
+
+      Pea, sown 2026-03-01
+        warmth  4.5 C-days above 10C (bench)
+        chill   0.0 chill-hours below 45F (bench)
+        light   2.2 mol, 8.6 a day (bench)
+        next    Sprouted around 2026-03-02
+                0.4 mol to go, at 8.6 a day over 6.0 recent hours
+
+      """,
+  }
+}
