@@ -2,7 +2,7 @@
 import ./fraction { Fraction, subtracting_is_exact }
 import ./growth { Growth, Mean }
 import ./milestones { follows_gap, has_gained, is_met_by }
-import ./plan { Milestone, Need, Quota, RecentDays }
+import ./plan { Milestone, Need, Quota, RecentDays, includes }
 import ./series { Instant, Span, ms_per_day }
 import ./stays { Source, Stay }
 
@@ -96,6 +96,16 @@ pub fn estimate(growth: Growth, milestone: Milestone, recent_days: RecentDays) -
 
   // Nothing is expected before it's sown.
   claim if result.outlook is :expected(at) { at >= growth.planting.sown }
+
+  // Nor is it expected before anything that it needs and already has. That covers its own quotas,
+  // and the smaller ones of the milestones above it.
+  claim if result.outlook is :expected(at) {
+    every quota: Quota {
+      if includes(milestone.quotas, quota) and has_gained(growth, quota, growth.span.end) {
+        has_gained(growth, quota, at + 1)
+      }
+    }
+  }
 
   // An estimate is uncertain exactly when there has been a gap since the sowing.
   claim result.is_uncertain == any quota in milestone.quotas {

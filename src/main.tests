@@ -1531,3 +1531,15 @@ test "an estimate isn't before its own quota was met, when light lags temperatur
       """,
   }
 }
+
+// Each hour gives a C-day, or a chill-hour in the cold, and 9 mol.
+test "in steady weather a milestone has the same date, whichever readings lag" with scenarios {
+  (temperature, unit) = each(("34C", "C-days"), ("0C", "chill-hours"))
+  last_row = each("{temperature},", ",2500umol")
+  (hours, lit_hours) = (each(17, 24, 25, 49), each(17, 24, 25, 49))
+  rows =
+    ["00", "09", "18"].map(hour => "01 {hour}:00,{temperature},2500umol") + ["02 03:00,{last_row}"]
+
+  lines = progress("milestone A: {hours} {unit}, {9 * lit_hours} mol", rows.map(row => row[..]))
+  expect lines[0].ends_with(" 2026-03-0{max(hours, lit_hours).ceil_div(24)}")
+}

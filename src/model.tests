@@ -168,8 +168,10 @@ fn Model.recent(self, track: Track) -> (List<Step>, Int) {
 
 type Forecast = step(Int) | reason(Text)
 
-// Adds the unmet target's lines.
+// Adds the target's lines, if it's unmet.
 fn Model.forecast(self, target: Target, edit lines: List<Text>) -> Forecast {
+  if @step_met(target) is some(step) { return :step(step) }
+
   (kind, missing) = (target.kind, @missing(target, @end))
   lines.push("{tenths_text((10 * missing).ceil_div(@unit(kind)))} {@label(kind)} to go")
 
@@ -209,7 +211,6 @@ fn Model.forecast(self, target: Target, edit lines: List<Text>) -> Forecast {
 fn Model.estimate_lines(self, name: Str, targets: [Target]) -> List<Text> {
   var lines = List<Text>(), reasons = List<Text>(), expected = 0
   for target in targets {
-    if @missing(target, @end) <= 0 { continue }
     match @forecast(target, edit lines) {
       :step(step) => expected = max(expected, step)
       :reason(reason) => reasons.push(reason)
