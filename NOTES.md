@@ -19,6 +19,7 @@
 13. An error value is never used as a temperature: the report is the same whichever of the listed values my probe wrote.
 14. A plan with no `error values` line has no errors, and isn't slowed by looking for them.
 15. A second copy of a file never counts a reading twice, even if one copy spells out offsets that the file alone is read with: I get the same report, or a refusal.
+16. An estimate is never dated before a milestone above it, or before a quota that it needs was met.
 
 ## Other rules
 - Warmth counts from the sowing, even before a cold quota is met. The milestone still waits for the cold.
@@ -52,7 +53,7 @@
 - In a sowing or a move, `-00:00` is a minus offset. A range that happens to end in the zone's own offset, as `18:00-00:00` does in UTC, is read as its first time.
 - A period that lies wholly in nights has no mean, which is the exception to rule 8. Readings of zero do count as measured, and give a mean of 0.
 - A night outside a planting's stays counts toward a pace whose recent days reach it. Like any gap outside them, it marks no date.
-- A sensor's pace is its mean over its last `recent days` × 24 hours, whether or not the planting was there. A quota runs on from the present sensor's last reading, or from the report's end if that sensor has fallen into a gap, or from the stay's start if that's later. The slowest quota decides.
+- A sensor's pace is its mean over its last `recent days` × 24 hours, whether or not the planting was there. A quota runs on from the present sensor's last reading, or from the report's end if that sensor has fallen into a gap, or from the stay's start if that's later.
 - Until a planting is sown, its present sensors are those of its first place.
 - A quota that would be met on the stroke of a planned move doesn't come to the next stay.
 - An estimate may be dated before the report's end when its sensor lags another, by no more than the gap limit.

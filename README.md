@@ -64,7 +64,7 @@ planting: Columbine
 
 `sown` and `moved` take one time, and not a range of hours. Since `08:00-18:00` looks like a time with an offset, a minus offset is refused unless your `zone` has that offset at that moment. `Z` and plus offsets are always allowed. To put a planting out for the day, write two moves.
 
-List milestones in order. One is reached when its quotas, and those of the milestones above it, are all met.
+List milestones in order. One is reached when its quotas, and those of the milestones above it, are all met. Its estimate is the latest date among those quotas: one that's met counts with the day when it was, and the others run on at their recent pace.
 
 ## Moving a planting
 
@@ -189,7 +189,7 @@ The proofs cover the sums and decisions between reading your files and printing 
 | A milestone is uncertain exactly when the readings that it needs had a gap during the planting's stays, before it was reached. An estimate is uncertain exactly when they've had one so far. | The count of gaps, and the `*` of `--daily`. |
 | Only a gap is ever taken for a night. So a night adds nothing to a total, and makes later dates uncertain. | Which gaps are nights, and counting them in the means. |
 | Before rounding, the days of `--daily` add up to the planting's totals. | That they're cut at your midnights. |
-| What's left of a quota is the quota less the total, and no estimate is before the sowing. | The paces, which planned stays are used, and the estimated date. |
+| What's left of a quota is the quota less the total. No estimate is before the sowing, or before a quota of its own or of a milestone above it was met. | The paces, which planned stays are used, and the estimated date itself. |
 
 **A date with no mark can still have lost time.** Only a wait that's longer than your limit is a gap. If a stay begins before its sensor's first reading, or ends after its last, a shorter wait there adds nothing and marks nothing.
 

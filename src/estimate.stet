@@ -1,7 +1,9 @@
 // Estimates when a milestone will be reached, if the greenhouse keeps the pace of its recent days.
 import ./fraction { Fraction, subtracting_is_exact }
 import ./growth { Growth, Mean }
-import ./milestones { follows_gap, has_gained, is_met_by }
+import ./milestones {
+  follows_gap, has_gained, is_met_by, nothing_is_gained_once_settled, time_gained,
+}
 import ./plan { Milestone, Need, Quota, RecentDays, includes }
 import ./series { Instant, Span, ms_per_day }
 import ./stays { Source, Stay }
@@ -53,7 +55,9 @@ fn shortfall(growth: Growth, quota: Quota, recent_days: RecentDays) -> Shortfall
   claim if result is some(missing) {
     missing.need == quota.need
       and missing.amount.grains() == quota.amount.grains() - gained
-      and every leg in missing.legs { leg.start >= growth.planting.sown }
+      and every leg in missing.legs {
+        leg.start >= growth.planting.sown and growth.source(quota.need).is_settled_by(leg.start)
+      }
   }
 
   total = growth.total_so_far(quota.need)
@@ -84,11 +88,18 @@ fn Shortfall.time_met(self) -> Instant {
   last.start + (wait.rounded(:ceiling).to_int() else panic("it's at most a year")) - 1
 }
 
-fn outlook(shortfalls: [Shortfall]) -> Outlook {
+// `met` has the times of the quotas that aren't short. One of those can be the latest, if its
+// readings run further than a short one's.
+fn outlook(shortfalls: [Shortfall], met: [Instant]) -> Outlook {
   proved require not shortfalls.is_empty()
 
+  claim if result is :expected(at) {
+    (every time in met { time <= at })
+      and every missing in shortfalls { missing.legs[missing.legs.size - 1].start <= at }
+  }
+
   times = shortfalls.map(missing => missing.time_met()) catch why { return :undated(why) }
-  :expected(times.max() else panic("a milestone that isn't reached is short of something"))
+  :expected((times + met).max() else panic("a milestone that isn't reached is short of something"))
 }
 
 pub fn estimate(growth: Growth, milestone: Milestone, recent_days: RecentDays) -> Estimate {
@@ -113,8 +124,10 @@ pub fn estimate(growth: Growth, milestone: Milestone, recent_days: RecentDays) -
   }
 
   shortfalls = milestone.quotas.filter_map(quota => shortfall(growth, quota, recent_days))
+  met = milestone.quotas.filter_map(quota => time_gained(growth, quota))
+  proof nothing_is_gained_once_settled(growth)
   Estimate {
-    outlook: outlook(shortfalls),
+    outlook: outlook(shortfalls, met),
     is_uncertain: follows_gap(growth, milestone, growth.span.end),
     shortfalls,
   }

@@ -70,7 +70,7 @@ pub spec fn has_gained(growth: Growth, quota: Quota, end: Int) -> Bool {
   growth.exact_total(quota.need, growth.planting.sown, end) >= quota.amount.grains()
 }
 
-fn time_gained(growth: Growth, quota: Quota) -> Instant? {
+pub fn time_gained(growth: Growth, quota: Quota) -> Instant? {
   claim (result is not none) == has_gained(growth, quota, growth.span.end)
   claim if result is some(at) {
     growth.planting.sown <= at < growth.span.end
@@ -131,4 +131,19 @@ pub proof fn stages_come_in_order(growth: Growth, i: Size, end: Int) {
   require are_stages(milestones), 1 <= i < milestones.size
 
   claim if is_met_by(growth, milestones[i], end) { is_met_by(growth, milestones[i - 1], end) }
+}
+
+// Whatever the planting has gained so far, it had by the time that its readings were settled.
+pub proof fn nothing_is_gained_once_settled(growth: Growth) {
+  claim every quota: Quota, at: Int {
+    if growth.source(quota.need).is_settled_by(at) and has_gained(growth, quota, growth.span.end) {
+      has_gained(growth, quota, at)
+    }
+  } by {
+    stays.a_settled_total_is_whole(
+      growth.source(quota.need),
+      growth.planting.measure(quota.need),
+      at,
+    )
+  }
 }

@@ -36,8 +36,15 @@ pub fn Source.last_stay(self) -> read Stay { @stays[@stays.size - 1] }
 // after it are planned.
 pub fn Source.present(self) -> Size {
   claim result < @stays.size
+  claim every i in result + 1..@stays.size { @stays[i].span.start > @span.end }
 
   @stays[1..].count(stay => stay.span.start <= @span.end)
+}
+
+// No line that counts so far runs past `at`.
+pub spec fn Source.is_settled_by(self, at: Int) -> Bool {
+  stay = @stays[@present()]
+  at >= min(max(stay.span.start, stay.series.settled_until(@span.end)), @span.end)
 }
 
 // A move that keeps the sensor doesn't end its stay.

@@ -50,3 +50,12 @@ proof fn chill_fits_until(series: Series, threshold: Level, start: Int, end: Int
       <= max(min(b.at, end) - max(a.at, start), 0) * grains_in_one()
   }
 }
+
+pub proof fn no_line_follows_the_last(series: Series, measure: Measure, start: Int, end: Int) {
+  require series.points.last() is some(last) and last.at <= start
+
+  claim series.exact_total(measure, start, end) == 0
+
+  times_rise(series)
+  prove every i in 1..series.points.size { series.line_total(i, measure, start, end) == 0 }
+}

@@ -36,3 +36,18 @@ proof fn chill_fits_until(source: Source, threshold: Level, start: Int, end: Int
   prove stay.exact_total(:time_below(threshold), start, end) <= max(to - from, 0) * grains_in_one()
   prove last == 0 or source.stays[last - 1].span.end <= min(stay.span.start, stay.span.end)
 }
+
+pub proof fn a_settled_total_is_whole(source: Source, measure: Measure, at: Int) {
+  claim if source.is_settled_by(at) {
+    source.exact_total(measure, source.span.start, at)
+      == source.exact_total(measure, source.span.start, source.span.end)
+  }
+
+  stays_come_in_order(source)
+  if source.is_settled_by(at) and at < source.span.end {
+    present = source.stays[source.present()]
+    series.no_line_follows_the_last(present.series, measure, at, present.span.end)
+    prove every stay in source.stays { stay.exact_total(measure, at, source.span.end) == 0 }
+    totals_add_up(source, measure, source.span.start, at, source.span.end)
+  }
+}
