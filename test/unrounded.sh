@@ -1,37 +1,57 @@
 #!/bin/sh
-# Plans two moves a day for a year, after a week of unrounded readings that hover at the base each
-# night. Every crossing has its own denominator, so each pace is a fraction with thousands of digits.
+# Plans a year of moves, after a week of unrounded readings that hover at the thresholds each night.
+# Every crossing has its own denominator, so each pace is a fraction with thousands of digits.
 set -eu
 
-# This generator gives the same noise in every awk.
-awk 'function noise() { seed = seed * 16807 % 2147483647; return seed / 2147483647 }
-BEGIN {
-  seed = 1
-  print "time,sensor,temperature (C)"
-  for (minute = 0; minute < 7 * 1440; minute++) {
-    at = sprintf("2025-12-%02d %02d:%02d:%09.6f",
-      25 + minute / 1440, minute / 60 % 24, minute % 60, noise())
-    sun = -8 * cos(minute / 1440 * 6.283185)
-    for (sensor = 0; sensor < 2; sensor++)
-      printf "%s,shelf %d,%.12f\n", at, sensor, 9.75 + (sun > 0 ? sun : 0) + noise() / 2
-  }
-}' > log
+# Usage: report SENSORS PLANTINGS HOURS_OF_EACH_DAY'S_MOVES QUOTAS
+report() {
+  # This generator gives the same noise in every awk.
+  awk -v sensors="$1" '
+  function noise() { seed = seed * 16807 % 2147483647; return seed / 2147483647 }
+  BEGIN {
+    seed = 1
+    print "time,sensor,temperature (C)"
+    for (minute = 0; minute < 7 * 1440; minute++) {
+      at = sprintf("2025-12-%02d %02d:%02d:%09.6f",
+        25 + minute / 1440, minute / 60 % 24, minute % 60, noise())
+      sun = -8 * cos(minute / 1440 * 6.283185)
+      for (sensor = 0; sensor < sensors; sensor++)
+        printf "%s,shelf %d,%.12f\n", at, sensor, 9.75 + (sun > 0 ? sun : 0) + noise() / 2
+    }
+  }' > log
 
-awk 'BEGIN {
-  print "gap limit: 3h"
-  split("31 28 31 30 31 30 31 31 30 31 30 31", days_in)
-  for (planting = 0; planting < 4; planting++) {
-    print "planting: Lemon\nsown: 2025-12-25\nbase: 10C\nsensor: shelf 0\nmilestone Ripe: 900 C-days"
-    for (month = 1; month <= 12; month++)
-      for (day = 1; day <= days_in[month]; day++)
-        for (hour = 8; hour <= 18; hour += 10)
-          printf "moved: 2026-%02d-%02d %02d:00 to shelf %d\n", month, day, hour, ++moves % 2
-  }
-}' > plan
+  awk -v sensors="$1" -v plantings="$2" -v hours="$3" -v quotas="$4" 'BEGIN {
+    print "gap limit: 3h"
+    split("31 28 31 30 31 30 31 31 30 31 30 31", days_in)
+    per_day = split(hours, hour)
+    for (planting = 0; planting < plantings; planting++) {
+      print "planting: Lemon\nsown: 2025-12-25\nbase: 10C\nchill below: 10C\nsensor: shelf 0"
+      print "milestone Ripe: " quotas
+      for (month = 1; month <= 12; month++)
+        for (day = 1; day <= days_in[month]; day++)
+          for (i = 1; i <= per_day; i++)
+            printf "moved: 2026-%02d-%02d %02d:00 to shelf %d\n",
+              month, day, hour[i], ++moves % sensors
+    }
+  }' > plan
 
-# The limit is in seconds of the processor's time, so a busy machine doesn't use it up.
-(ulimit -t 15 && "$PROGRAM" plan log > out)
-test "$(grep -c '^  planned ' out)" = 2920
-test "$(grep -c '^  next     Ripe around 2026-12-09$' out)" = 4
-test "$(grep -c '^  *882.1 C-days to go, at 2.6 a day ' out)" = 4
-test "$(grep -c '^  *then ' out)" = 2744
+  # The limit is in seconds of the processor's time, so a busy machine doesn't use it up.
+  (ulimit -t 15 && "$PROGRAM" plan log > out)
+}
+
+has_lines() { test "$(grep -c "^  *$2" out)" = "$1"; }
+
+report 2 4 '8 18' '900 C-days'
+has_lines 2920 'planned '
+has_lines 4 'next     Ripe around 2026-12-09$'
+has_lines 4 '882.1 C-days to go, at 2.6 a day '
+has_lines 2744 'then '
+
+# Each of two quotas comes to every stay, with more moves, and then with more places.
+report 2 1 '1 4 7 10 13 16 19 22' '5000 C-days, 9000 chill-hours'
+has_lines 1 'next     Ripe: over a year away'
+has_lines 5840 'then '
+
+report 10 1 '8 18' '5000 C-days, 9000 chill-hours'
+has_lines 1 'next     Ripe: over a year away'
+has_lines 1460 'then '
