@@ -20,6 +20,7 @@
 14. A plan with no `error values` line has no errors, and isn't slowed by looking for them.
 15. A second copy of a file never counts a reading twice, even if one copy spells out offsets that the file alone is read with: I get the same report, or a refusal.
 16. An estimate is never dated before a milestone above it, or before a quota that it needs was met.
+17. Totals stay exact, and what gets faster gives the same figures, dates and marks.
 
 ## Other rules
 - Warmth counts from the sowing, even before a cold quota is met. The milestone still waits for the cold.

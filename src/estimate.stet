@@ -9,7 +9,7 @@ import ./series { Instant, Span, ms_per_day }
 import ./stays { Source, Stay }
 
 // A stay that an unmet quota comes to. Its sensor's pace is supposed to hold from `start` on.
-pub data Leg { sensor: Text, start: Instant, pace: Mean? }
+pub data Leg { sensor: Text, start: Instant, pace: Frozen<Mean>? }
 
 // What's missing from one quota, and how much of that is left when its last leg starts. The first
 // leg is in the present stay, and the rest are planned.
@@ -26,26 +26,41 @@ pub type Outlook = expected(Instant) | undated(NoDate)
 
 pub data Estimate { outlook: Outlook, is_uncertain: Bool, shortfalls: List<Shortfall> }
 
+// One need's pace at each sensor that has been asked for.
+type Paces = Map<Text, Frozen<Mean>?>
+
 // The recent days are whole ones, so that day and night weigh the same whenever the log ends. They
 // may lie outside the stay, since the pace is the sensor's and not the plant's.
-fn Leg.new(growth: Growth, need: Need, stay: Stay, recent_days: RecentDays) -> Leg {
-  claim result.start >= stay.span.start
+fn Leg.new(
+  growth: Growth,
+  need: Need,
+  stay: Stay,
+  recent_days: RecentDays,
+  edit paces: Paces,
+) -> Leg {
+  claim result.start == max(stay.series.settled_until(growth.span.end), stay.span.start)
 
   settled = stay.series.settled_until(growth.span.end)
   recent = Span { start: settled - recent_days * ms_per_day, end: settled }
-  Leg {
-    sensor: stay.sensor,
-    start: max(settled, stay.span.start),
-    pace: growth.daily_mean(need, Source(Stay { ..stay, span: recent })),
-  }
+  pace = paces.get_or_insert_by(stay.sensor, () => {
+    growth.daily_mean(need, Source(Stay { ..stay, span: recent })).map(mean => Frozen.of(mean))
+  })
+
+  Leg { sensor: stay.sensor, start: max(settled, stay.span.start), pace }
 }
 
-// What's still left of `amount` at `end`. Returns none if the quota goes no further, because it's
-// met by then or there's no pace.
-fn Leg.leaves(self, amount: Fraction, end: Instant) -> Fraction? {
-  pace = try @pace
-  left = amount.minus(pace.per_day.times(end - @start).divided_by(Fraction(ms_per_day)))
-  if left.is_positive() { left } else { none }
+fn gain(pace: Mean, ms: Int) -> Fraction { pace.per_day.times(ms).divided_by(Fraction(ms_per_day)) }
+
+// What's still left of `amount` after these times at each sensor. Each subtraction multiplies the
+// denominator by a pace's, which can have thousands of digits, so there isn't one for every leg.
+fn left_after(amount: Fraction, times: Map<Text, Int>, paces: Paces) -> Fraction {
+  var left = amount
+  for sensor, ms in times {
+    pace = paces[sensor] else panic("a quota only goes past a sensor with a pace")
+    left = left.minus(gain(pace.value, ms))
+  }
+
+  left
 }
 
 fn shortfall(growth: Growth, quota: Quota, recent_days: RecentDays) -> Shortfall? {
@@ -66,13 +81,27 @@ fn shortfall(growth: Growth, quota: Quota, recent_days: RecentDays) -> Shortfall
   if not amount.is_positive() { return none }
 
   source = growth.source(quota.need)
-  var legs = List<Leg>(), left = amount
+  var legs = List<Leg>(), paces: Paces = Map(), times = Map<Text, Int>()
+
+  // This is never more than what's left, so the slow, exact test can wait until it's used up.
+  var surely_left = amount.rounded(:floor)
   for stay in source.stays[source.present()..] {
-    if legs.last() is some(leg) { left = leg.leaves(left, stay.span.start) else break }
-    legs.push(Leg(growth, quota.need, stay, recent_days))
+    if legs.last() is some(leg) {
+      pace = leg.pace else break
+      ms = stay.span.start - leg.start
+      surely_left = surely_left.sub(gain(pace.value, ms).rounded(:ceiling))
+      if surely_left.sign() <= 0
+          and left_after(amount, times, paces).compare(gain(pace.value, ms)) <= 0 {
+        break
+      }
+
+      times.get_or_insert(leg.sensor, 0) += ms
+    }
+
+    legs.push(Leg(growth, quota.need, stay, recent_days, edit paces))
   }
 
-  Shortfall { need: quota.need, amount, legs, left }
+  Shortfall { need: quota.need, amount, legs, left: left_after(amount, times, paces) }
 }
 
 // Returns the millisecond during which the quota would be met, as for a milestone that's reached.
