@@ -55,7 +55,4 @@ pub proof fn no_line_follows_the_last(series: Series, measure: Measure, start: I
   require series.points.last() is some(last) and last.at <= start
 
   claim series.exact_total(measure, start, end) == 0
-
-  times_rise(series)
-  prove every i in 1..series.points.size { series.line_total(i, measure, start, end) == 0 }
 }
