@@ -1,8 +1,5 @@
 # Notes
 
-## Open questions about the spec
-- Should a line cross error values even where the good readings on either side are further apart than the gap limit? The ticket on error values says to draw it, so that a glitch costs nothing, but rule 3 says that such a wait adds nothing. Rule 3 is kept, so it's a gap, and marks later dates. In an hourly log, one glitch is only free with a limit of 2h or more.
-
 ## Rules that must always hold
 1. The same temperatures give me exactly the same totals, in Celsius or in Fahrenheit.
 2. When the line between two readings crosses my threshold, just the part past the exact crossing counts.
@@ -47,6 +44,7 @@
 - A reading at a local time that the clocks skipped is refused. A time that they showed twice means the first of the two that's after the sensor's previous row in that file. It's refused if neither is, or if the sensor's next row there is earlier. A row of light may share its time with the row of temperature before it, or the other way round.
 - If a sensor's rows in a file begin in that repeated hour, they carry on from an earlier file whose rows stopped in it, unless that one's last row has a quantity that this file lacks, or this file's first repeats a reading. Otherwise they begin before the clocks went back. That's refused if another file has the sensor's rows in that hour, unless this file's own times go back. All of this holds whether or not the other rows have offsets, but a first row that has one is settled by it. Rows with offsets that are just out of order don't count as going back.
 - A file that would carry on is refused if another has the same rows in that hour and puts them at other times, or if the one that it follows is given twice before it, with other rows of that hour between.
+- The second copy of rule 15 is the one that's named later. The first still has to be named in its right place, since the next file carries on from it.
 - While the clocks go back, a row with no offset that repeats the last is an hour later. A log that never shows them going back is in the first of the two hours. Rule 7 doesn't count either as a guess.
 - An error's row keeps its place in the order that settles a repeated hour, so there a good reading in the next row, with the same time, is an hour later. Between files, any error repeats any other, and none repeats a good reading.
 - A reading with a date and no time is at midnight. A row with no temperature and no light is ignored, whatever its time says.

@@ -201,4 +201,6 @@ Besides the examples, the tests draw whole greenhouses at random. Each has three
 - A meter that sleeps at night has to give the same figures as one that logs zero.
 - Moves that keep both sensors may only add their own rows. Planned moves may also change the estimate.
 
-The tests also draw nights when the clocks go back, and cut each into every pair of files that covers it. Scripts run a year of readings, of a failing probe, and of two moves a day, through the built program.
+The tests also draw nights when the clocks go back, and cut each into every pair of files that covers it. Offsets in one file mustn't change how another is read, and a second copy of a file has to change nothing or be refused.
+
+Scripts run a year of readings, of a failing probe, and of two moves a day, through the built program. One sets a time limit on a year of planned moves after unrounded readings.

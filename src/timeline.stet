@@ -24,7 +24,7 @@ fn RowTime.shares_hour(self, other: RowTime) -> Bool {
 // matter which one the probe wrote.
 pub data Row { file: Size, sensor: Text, time: RowTime, levels: List<(Quantity, Level?)> }
 
-// A sensor's latest row, and all the quantities that it has given for that instant.
+// A row's instant, and all the quantities that its sensor has given for that instant so far.
 type Placed { row: Row, at: Instant, given: List<Quantity> }
 
 // A row may share the previous one's time, if it gives another quantity.
