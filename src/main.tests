@@ -4,20 +4,35 @@ import server/scenarios { CommandResult, run_command, start_command }
 import ./greenhouse { Greenhouse, Relocation, draw_moves }
 import ./model { expected_report }
 
-fn warmth(plan_text: [u8], log: [u8], arguments: Str = "plan log") -> CommandResult {
+fn run_on(files: [(Str, [u8])], arguments: Str, input: [u8] = []) -> CommandResult {
   var outcome = CommandResult {}
-  scenarios.run(main, autostart: false, files: [("plan", plan_text), ("log", log)], () => {
-    outcome = run_command(arguments, input: log)
+  scenarios.run(main, autostart: false, files: files, () => {
+    outcome = run_command(arguments, input)
   })
 
   outcome
+}
+
+// The log is on standard input too.
+fn warmth(plan_text: [u8], log: [u8], arguments: Str = "plan log") -> CommandResult {
+  run_on([("plan", plan_text), ("log", log)], arguments, input: log)
 }
 
 fn refused(message: Str) -> CommandResult {
   CommandResult { exit_code: 1, stderr: "warmth: {message}\n" }
 }
 
-const pea = "gap limit: 12h\nplanting: Pea\nsown: 2026-03-01\nbase: 10C\nchill below: 5C\n"
+// A plan of one planting, which ends with these `lines`.
+fn plan_of(
+  name: Str,
+  lines: Str = "",
+  settings: Str = "gap limit: 24h",
+  sown: Str = "2026-03-01",
+) -> Text {
+  "{settings}\nplanting: {name}\nsown: {sown}\nbase: 10C\n{lines}"
+}
+
+const pea = plan_of("Pea", "chill below: 5C\n", settings: "gap limit: 12h")
 
 // From midnight it's 0, 20 and 0 degrees at 12-hour steps, and then a day is missing.
 const one_day = """
@@ -560,13 +575,7 @@ test "a night is judged by its whole length, and counted in real hours" with sce
 fn report_on(house: Greenhouse, options: Str, edit rng: Rng) -> List<Text> {
   plan_text = house.write_plan(edit rng)
   (first, second) = house.write_logs(edit rng)
-  var outcome = CommandResult {}
-  scenarios.run(
-    main,
-    autostart: false,
-    files: [("plan", plan_text), ("a", first), ("b", second)],
-    () => { outcome = run_command("plan a b --daily {options}") },
-  )
+  outcome = run_on([("plan", plan_text), ("a", first), ("b", second)], "plan a b --daily {options}")
   expect outcome.stderr == "" and outcome.exit_code == 0
 
   var lines = List<Text>(), planting = 0
@@ -614,8 +623,6 @@ test "a meter that sleeps at night gives the same figures as one that logs zero"
   expect figures(report_on(asleep, "", edit rng)) == figures(report_on(awake, "", edit rng))
 }
 
-const tomato = "gap limit: 24h\nplanting: Tomato\nsown: 2026-03-01\nbase: 10C\nsensor: propagator\n"
-
 const two_places = """
   time,sensor,temperature,light
   2026-03-01 00:00,bench,12C,
@@ -628,6 +635,7 @@ const two_places = """
   """
 
 test "a bad move is refused with its own line" with scenarios {
+  tomato = plan_of("Tomato", "sensor: propagator\n")
   expect warmth(
     tomato + "moved: 2026-03-02 to bench\nmoved: 2026-03-02 00:00 to propagator",
     two_places,
@@ -656,7 +664,7 @@ test "a move takes the light that it names, or else its sensor's, or else keeps 
 
 test "the unnamed sensor is only listed beside another" with scenarios {
   (day, ending) = each(("02", "10C (unnamed, bench)\n"), ("09", "10C\n"))
-  plan_text = tomato.replace("propagator", "unnamed") + "moved: 2026-03-{day} to bench"
+  plan_text = plan_of("Tomato", "sensor: unnamed\nmoved: 2026-03-{day} to bench")
   expect warmth(plan_text, two_places.replace("propagator", "")).stdout.contains(ending)
 }
 
@@ -671,18 +679,8 @@ test "a move cuts each sensor's line, and gets a row with the warmth until then"
       milestone Sprouted: 22 C-days
       milestone Leaves: 45 C-days
     """
-  log = """
-    time,sensor,temperature,light
-    2026-03-01 00:00,bench,12C,
-    2026-03-01 00:00,propagator,22C,
-    2026-03-02 00:00,bench,12C,
-    2026-03-02 00:00,propagator,22C,
-    2026-03-03 00:00,bench,16C,
-    2026-03-03 00:00,propagator,26C,
-    2026-03-04 00:00,bench,16C,
-    """
 
-  expect warmth(plan_text, log, "plan log --daily") == CommandResult {
+  expect warmth(plan_text, two_places, "plan log --daily") == CommandResult {
     stdout: """
       Readings through 2026-03-04 00:00 UTC
 
@@ -856,8 +854,8 @@ test "light has its own stays, and only their part of a night counts" with scena
 }
 
 test "a move has its date in the plan's zone, and 0.0 if no warmth was measured" with scenarios {
-  plan_text =
-    "zone: Asia/Tokyo\n" + tomato.replace("03-01", "02-01") + "moved: 2026-02-10T20:00Z to bench"
+  tomato = plan_of("Tomato", "sensor: propagator\n", sown: "2026-02-01")
+  plan_text = "zone: Asia/Tokyo\n{tomato}moved: 2026-02-10T20:00Z to bench"
   expect warmth(plan_text, two_places).stdout.contains("to bench on 2026-02-11, at 0.0 C-days\n")
 }
 
@@ -1138,14 +1136,8 @@ test "a sensor that has only errors has no temperature readings" with scenarios 
   expect warmth(plan_text, "time,temperature\n2026-03-01,12C") == refused("there are no readings")
 }
 
-const glitchy_tomato = """
-  gap limit: 24h
-  error values: 85C, -127C
-  planting: Tomato
-    sown: 2026-03-01
-    base: 10C
-    milestone Sprouted: 20 C-days
-  """
+const lists_errors = "gap limit: 24h\nerror values: 85C, -127C"
+const sprouts = "milestone Sprouted: 20 C-days"
 
 const glitchy_day = """
   time,temperature
@@ -1157,7 +1149,8 @@ const glitchy_day = """
   """
 
 test "error values are left out, and counted under the report's end" with scenarios {
-  expect warmth(glitchy_tomato, glitchy_day) == CommandResult {
+  plan_text = plan_of("Tomato", sprouts, settings: lists_errors)
+  expect warmth(plan_text, glitchy_day) == CommandResult {
     stdout: """
       Readings through 2026-03-02 00:00 UTC
       Error values left out: 2 from unnamed
@@ -1174,23 +1167,22 @@ test "error values are left out, and counted under the report's end" with scenar
 }
 
 test "a plan that lists no error values believes every reading" with scenarios {
-  expect warmth(glitchy_tomato.replace("error values: 85C, -127C\n", ""), glitchy_day)
-    == CommandResult {
-      stdout: """
-        Readings through 2026-03-02 00:00 UTC
+  expect warmth(plan_of("Tomato", sprouts), glitchy_day) == CommandResult {
+    stdout: """
+      Readings through 2026-03-02 00:00 UTC
 
-        Tomato, sown 2026-03-01
-          warmth   22.0 C-days above 10C
-          chill    10.8 chill-hours below 45F
-          light    not measured
-          reached  Sprouted on 2026-03-01
+      Tomato, sown 2026-03-01
+        warmth   22.0 C-days above 10C
+        chill    10.8 chill-hours below 45F
+        light    not measured
+        reached  Sprouted on 2026-03-01
 
-        """,
-    }
+      """,
+  }
 }
 
 test "a line runs through a run of errors, and a wild reading still counts" with scenarios {
-  plan_text = glitchy_tomato.replace("milestone Sprouted: 20 C-days", "chill below: 7C")
+  plan_text = plan_of("Tomato", "chill below: 7C", settings: lists_errors)
   log = """
     time,temperature (C)
     2026-03-01 00:00,4
@@ -1246,15 +1238,7 @@ test "errors are counted once for each sensor and time, wherever the plantings w
     2026-03-03 00:00,bench,20C,0umol
     """
 
-  var outcome = CommandResult {}
-  scenarios.run(
-    main,
-    autostart: false,
-    files: [("plan", plan_text), ("a", log), ("b", more)],
-    () => { outcome = run_command("plan a b") },
-  )
-
-  expect outcome == CommandResult {
+  expect run_on([("plan", plan_text), ("a", log), ("b", more)], "plan a b") == CommandResult {
     stdout: """
       Readings through 2026-03-03 00:00 UTC
       Error values left out: 2 from bench, 1 from frame
@@ -1304,13 +1288,7 @@ test "an error is counted beside a good reading, and after the report's end" wit
 }
 
 test "logs with no errors get no line about them" with scenarios {
-  plan_text = """
-    gap limit: 24h
-    error values: 85C
-    planting: Tomato
-      sown: 2026-03-01
-      base: 10C
-    """
+  plan_text = plan_of("Tomato", settings: "gap limit: 24h\nerror values: 85C")
   log = "time,temperature\n2026-03-01 00:00,22C\n2026-03-02 00:00,22C\n"
 
   expect warmth(plan_text, log) == CommandResult {
@@ -1327,12 +1305,14 @@ test "logs with no errors get no line about them" with scenarios {
 }
 
 test "a bad list of error values is refused with its line" with scenarios {
-  expect warmth(glitchy_tomato.replace("-127C", "-127"), glitchy_day)
-    == refused("plan:2: '-127' needs C or F after the number")
+  expect warmth(
+    plan_of("Tomato", sprouts, settings: lists_errors.replace("-127C", "-127")),
+    glitchy_day,
+  ) == refused("plan:2: '-127' needs C or F after the number")
 }
 
 test "a planting can't follow a sensor that has only errors" with scenarios {
-  plan_text = glitchy_tomato.replace("milestone Sprouted: 20 C-days", "sensor: frame")
+  plan_text = plan_of("Tomato", "sensor: frame", settings: lists_errors)
   log = """
     time,sensor,temperature
     2026-03-01 00:00,bench,22C
@@ -1348,21 +1328,17 @@ test "a failing probe is spelled as in the brackets, whatever its name holds" wi
   name = "\"A\u{1b}[1m\nB\u{200e}c\""
   log = "time,sensor,temperature\n"
     + glitchy_day.lines()[1..].map(row => row.replace(",", ",{name},")).join("\n")
-  lines = warmth(glitchy_tomato, log).stdout.lines()
+  lines = warmth(plan_of("Tomato", sprouts, settings: lists_errors), log).stdout.lines()
   spelled = "a\u{fffd}[1m\u{fffd}bc"
   expect lines[1] == "Error values left out: 2 from {spelled}" and lines[4].ends_with("({spelled})")
 }
 
 test "errors at a time that the clocks showed twice are counted for each hour" with scenarios {
   log = "time,temperature\n2026-10-25 00:00,5C\n2026-10-25 01:00,85C\n2026-10-25 01:00,85C"
-  expect warmth(
-    "zone: Europe/London\n{glitchy_tomato}",
-    log,
-    each("plan log", "plan log log"),
-  ).stdout.contains("\nError values left out: 2 from unnamed\n")
+  plan_text = plan_of("Tomato", sprouts, settings: lists_errors)
+  expect warmth("zone: Europe/London\n{plan_text}", log, each("plan log", "plan log log")).stdout
+    .contains("\nError values left out: 2 from unnamed\n")
 }
-
-const daily_pea = "gap limit: 24h\nplanting: Pea\nsown: 2026-03-01\nbase: 10C\n"
 
 test "a misnamed column neither merges two probes nor hides a quantity" with scenarios {
   two_probes = """
@@ -1373,17 +1349,17 @@ test "a misnamed column neither merges two probes nor hides a quantity" with sce
     2026-03-02 00:01,fridge,0C
     """
 
-  expect warmth(daily_pea, two_probes)
+  expect warmth(plan_of("Pea"), two_probes)
     == refused("log:1: the heading 'sensor id' should be 'sensor'")
 
   beside_light = "time,Temp_C,light\n2026-03-01 00:00,20,100umol\n2026-03-02 00:00,20,100umol"
-  expect warmth(daily_pea, beside_light)
+  expect warmth(plan_of("Pea"), beside_light)
     == refused("log:1: the heading 'Temp_C' should be 'temperature', with any unit in brackets")
 }
 
 test "a range of hours isn't taken for a move with an offset" with scenarios {
-  plan_text =
-    "zone: Europe/London\n{daily_pea}sensor: bench\nmoved: 2026-03-02 09:00-11:00 to frame"
+  plan_text = "zone: Europe/London\n"
+    + plan_of("Pea", "sensor: bench\nmoved: 2026-03-02 09:00-11:00 to frame")
   var log = "time,sensor,temperature\n"
   for day in 1..=3 {
     log.add("2026-03-0{day} 00:00,bench,20C\n2026-03-0{day} 00:00,frame,5C\n")
@@ -1396,8 +1372,8 @@ test "a range of hours isn't taken for a move with an offset" with scenarios {
 }
 
 test "a move may have its own zone's minus offset, and a log any offset" with scenarios {
-  plan_text =
-    "zone: America/New_York\n{daily_pea}sensor: bench\nmoved: 2026-03-02 12:00-05:00 to frame"
+  plan_text = "zone: America/New_York\n"
+    + plan_of("Pea", "sensor: bench\nmoved: 2026-03-02 12:00-05:00 to frame")
   var log = "time,sensor,sensor battery,temperature (C),temperature max,humidity\n"
   for day in 1..=3 {
     log.add("2026-03-0{day} 00:00,bench,98,20,25,60\n2026-03-0{day} 02:00-03:00,frame,71,5,9,80\n")
@@ -1418,7 +1394,7 @@ test "a move may have its own zone's minus offset, and a log any offset" with sc
 }
 
 // Each file's rows are "HH:MM,TEMPERATURE", on the night when London's clocks go back.
-fn long_night(first: [Str], second: [Str]) -> CommandResult {
+fn warmth_as_clocks_go_back(first: [Str], second: [Str]) -> CommandResult {
   plan_text = """
     zone: Europe/London
     gap limit: 1h
@@ -1432,25 +1408,21 @@ fn long_night(first: [Str], second: [Str]) -> CommandResult {
     "time,temperature\n" + rows.map(row => "2026-10-25 {row}\n").join("")
   })
 
-  var outcome = CommandResult {}
-  scenarios.run(
-    main,
-    autostart: false,
-    files: [("plan", plan_text), ("a", logs[0]), ("b", logs[1])],
-    () => { outcome = run_command("plan a b") },
-  )
-
-  outcome
+  run_on([("plan", plan_text), ("a", logs[0]), ("b", logs[1])], "plan a b")
 }
 
 test "an offset in one copy of an export doesn't put the other an hour later" with scenarios {
-  expect long_night(["01:10+01:00,5C", "01:40,4C"], ["01:10,5C", "01:40,4C"]) == refused(
-    "b:2: the clocks showed '2026-10-25 01:10' twice, so it needs an offset such as +01:00"
-  )
+  expect warmth_as_clocks_go_back(["01:10+01:00,5C", "01:40,4C"], ["01:10,5C", "01:40,4C"])
+    == refused(
+      "b:2: the clocks showed '2026-10-25 01:10' twice, so it needs an offset such as +01:00"
+    )
 }
 
 test "a file carries on from one whose last rows have offsets" with scenarios {
-  expect long_night(["00:30,5C", "01:15+01:00,5C", "01:00+00:00,5C"], ["01:45,5C", "02:30,5C"])
+  expect warmth_as_clocks_go_back(
+    ["00:30,5C", "01:15+01:00,5C", "01:00+00:00,5C"],
+    ["01:45,5C", "02:30,5C"],
+  )
     == CommandResult {
       stdout: """
         Readings through 2026-10-25 02:30 GMT
