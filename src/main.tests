@@ -1,10 +1,11 @@
 // These tests run the real main on a simulated machine.
 import random { Rng }
 import server/scenarios { CommandResult, run_command, start_command }
+import ./end_to_end/samples { one_day, pea, plan_of, three_sensors }
 import ./greenhouse { Greenhouse, Relocation, draw_moves }
 import ./model { expected_report }
 
-fn run_on(files: [(Str, [u8])], arguments: Str, input: [u8] = []) -> CommandResult {
+pub fn run_on(files: [(Str, [u8])], arguments: Str, input: [u8] = []) -> CommandResult {
   var outcome = CommandResult {}
   scenarios.run(main, autostart: false, files: files, () => {
     outcome = run_command(arguments, input)
@@ -14,66 +15,13 @@ fn run_on(files: [(Str, [u8])], arguments: Str, input: [u8] = []) -> CommandResu
 }
 
 // The log is on standard input too.
-fn warmth(plan_text: [u8], log: [u8], arguments: Str = "plan log") -> CommandResult {
+pub fn warmth(plan_text: [u8], log: [u8], arguments: Str = "plan log") -> CommandResult {
   run_on([("plan", plan_text), ("log", log)], arguments, input: log)
 }
 
-fn refused(message: Str) -> CommandResult {
+pub fn refused(message: Str) -> CommandResult {
   CommandResult { exit_code: 1, stderr: "warmth: {message}\n" }
 }
-
-// A plan of one planting, which ends with these `lines`.
-fn plan_of(
-  name: Str,
-  lines: Str = "",
-  settings: Str = "gap limit: 24h",
-  sown: Str = "2026-03-01",
-) -> Text {
-  "{settings}\nplanting: {name}\nsown: {sown}\nbase: 10C\n{lines}"
-}
-
-const pea = plan_of("Pea", "chill below: 5C\n", settings: "gap limit: 12h")
-
-// From midnight it's 0, 20 and 0 degrees at 12-hour steps, and then a day is missing.
-const one_day = """
-  time,temperature,light
-  2026-02-28 21:00,-5C,0lux
-  2026-03-01 06:00,50F,0lux
-  2026-03-01 12:00,20C,1000umol
-  2026-03-01 18:00,,0lux
-  2026-03-02 00:00,32F,0lux
-  2026-03-03 00:00,30C,
-  """
-
-test "totals start at the sowing, and leave out gaps" with scenarios {
-  expect warmth(pea, one_day, each("plan log", "plan -", "plan log log")) == CommandResult {
-    stdout: """
-      Readings through 2026-03-03 00:00 UTC
-
-      Pea, sown 2026-03-01
-        warmth  2.5 C-days above 10C
-        chill   6.0 chill-hours below 5C
-        light   21.6 mol, 21.6 a day
-        gaps    1 in temperature, 24.0 hours in all, starting 2026-03-02 00:00
-        gaps    1 in light, 24.0 hours in all, starting 2026-03-02 00:00
-
-      """,
-  }
-}
-
-test "warmth can be shown in Fahrenheit" with scenarios {
-  expect warmth(pea, one_day, "plan log -f").stdout.contains("warmth  4.5 F-days above 10C\n")
-}
-
-const three_sensors = """
-  time,sensor,temperature,light
-  2026-03-01 00:00,bench,20C,100umol
-  2026-03-01 12:00,bench,20C,100umol
-  2026-03-01 00:00,frame,12C,
-  2026-03-01 12:00,frame,12C,
-  2026-03-01 00:00,roof,,500umol
-  2026-03-01 12:00,roof,,500umol
-  """
 
 test "a planting follows the sensors that it names" with scenarios {
   on_bench = warmth(pea + "sensor: Bench", three_sensors).stdout
@@ -208,17 +156,6 @@ test "dates are the grower's own" with scenarios {
     == ["reached A on 2026-03-01"]
 }
 
-test "the report's end is in the grower's time" with scenarios {
-  expect warmth("zone: America/New_York\n" + pea, "time,temperature\n2026-03-02 01:00Z,5C").stdout
-    .starts_with("Readings through 2026-03-01 20:00 EST\n")
-}
-
-test "hours are printed to the nearest tenth" with scenarios {
-  (minutes, hours) = each(("02", "12.0"), ("03", "12.1"))
-  expect warmth(pea, "time,temperature\n2026-03-01 12:{minutes},5C").stdout
-    .contains("{hours} hours in all")
-}
-
 const warm_day: List<Text> = [
   "01 00:00,20C,500umol",
   "01 12:00,20C,500umol",
@@ -294,280 +231,6 @@ test "an estimate may be 365 days away, and no more" with scenarios {
 test "a sowing that's still to come is estimated from its own date" with scenarios {
   output = warmth(pea.replace("03-01", "04-01") + "milestone A: 5 C-days", one_day).stdout
   expect output.contains("warmth  not measured\n") and output.contains("A around 2026-04-03\n")
-}
-
-test "days are cut at the grower's midnights, and show their gaps" with scenarios {
-  log = """
-    time,temperature
-    2026-03-28 18:00,10C
-    2026-03-29 07:00,34C
-    2026-03-29 13:00,4C
-    2026-03-30 00:00,4C
-    2026-03-31 12:00,4C
-    2026-04-01 00:00,4C
-    """
-  expected = """
-    day         C-days   chill-hours   mol
-    2026-03-28     1.5           0.0     -
-    2026-03-29     6.9          11.2     -
-    2026-03-30       -             -     -
-    2026-03-31     0.0*         12.0*    -
-    * A gap took part of this day.
-    """
-
-  in_london = "zone: Europe/London\n" + pea.replace("03-01", "03-28 18:00")
-  lines =
-    warmth(in_london, log, "plan log --daily").stdout.lines().map(line => Text(line.trim_start()))
-  expect lines.last_items(6).join("\n") == expected
-  expect lines.has("warmth  8.4 C-days above 10C")
-}
-
-test "no day reaches back before the sowing, even if the clocks do" with scenarios {
-  plan_text = "zone: America/St_Johns\n" + pea.replace("2026-03-01", "2006-10-28T23:30-03:30")
-  log = "time,temperature\n2006-10-28 20:00,0C\n2006-10-29 01:00,0C"
-  output = warmth(plan_text, log, "plan log --daily").stdout
-  expect output.contains("1.5 chill-hours") and output.ends_with("1.5     -\n")
-}
-
-test "a day is listed even if the clocks then go back to the day before" with scenarios {
-  plan_text = "zone: America/St_Johns\n" + pea.replace("2026-03-01", "2006-10-29")
-  log = "time,temperature\n2006-10-28 20:00,0C\n2006-10-28 23:30-03:30,0C"
-  output = warmth(plan_text, log, "plan log --daily").stdout
-  expect output.contains("0.5 chill-hours")
-  expect output.ends_with("2006-10-29     0.0           0.5     -\n")
-}
-
-test "a meter that sleeps at night gives a day's light as its mean and its pace" with scenarios {
-  plan_text = """
-    recent days: 2
-    gap limit: 4h
-    planting: Lettuce
-      sown: 2026-03-02
-      base: 10C
-      milestone Cut: 108 mol
-    """
-  log = """
-    time,temperature,light
-    2026-03-01 18:00,,250umol
-    2026-03-02 00:00,15C,
-    2026-03-02 03:00,15C,
-    2026-03-02 06:00,15C,250umol
-    2026-03-02 10:00,15C,250umol
-    2026-03-02 14:00,15C,250umol
-    2026-03-02 18:00,15C,250umol
-    2026-03-02 21:00,15C,
-    2026-03-03 00:00,15C,
-    2026-03-03 03:00,15C,
-    2026-03-03 06:00,15C,250umol
-    2026-03-03 10:00,15C,250umol
-    2026-03-03 14:00,15C,250umol
-    2026-03-03 18:00,15C,250umol
-    2026-03-03 21:00,15C,
-    2026-03-04 00:00,15C,
-    2026-03-04 03:00,15C,
-    2026-03-04 06:00,15C,250umol
-    2026-03-04 10:00,15C,250umol
-    2026-03-04 14:00,15C,250umol
-    2026-03-04 18:00,15C,250umol
-    2026-03-04 21:00,15C,
-    2026-03-05 00:00,15C,
-    """
-
-  expect warmth(plan_text, log, "plan log --daily") == CommandResult {
-    stdout: """
-      Readings through 2026-03-05 00:00 UTC
-
-      Lettuce, sown 2026-03-02
-        warmth  15.0 C-days above 10C
-        chill   0.0 chill-hours below 45F
-        light   32.4 mol, 10.8 a day
-        gaps    4 in light, 36.0 hours in all, starting 2026-03-02 00:00
-        next    Cut around 2026-03-11 (uncertain: after a gap)
-                75.6 mol to go, at 10.8 a day over 48.0 recent hours
-
-        day         C-days   chill-hours    mol
-        2026-03-02     5.0           0.0   10.8*
-        2026-03-03     5.0           0.0   10.8*
-        2026-03-04     5.0           0.0   10.8*
-        * A gap took part of this day.
-
-      """,
-  }
-}
-
-test "a night may last 18 hours and no more, and a gap in the daytime isn't one" with scenarios {
-  plan_text = """
-    gap limit: 6h
-    planting: Lettuce
-      sown: 2026-03-01
-      base: 10C
-      milestone Cut: 100 mol
-    """
-  log = """
-    time,temperature,light
-    2026-03-01 09:00,,250umol
-    2026-03-01 15:00,,250umol
-    2026-03-02 09:00,,250umol
-    2026-03-02 15:00,,250umol
-    2026-03-03 09:00:01,,250umol
-    2026-03-03 10:00,,250umol
-    2026-03-03 17:00,,250umol
-    2026-03-03 18:00,,250umol
-    """
-
-  expect warmth(plan_text, log) == CommandResult {
-    stdout: """
-      Readings through 2026-03-03 18:00 UTC
-
-      Lettuce, sown 2026-03-01
-        warmth  not measured
-        chill   not measured
-        light   12.6 mol, 9.4 a day
-        gaps    4 in light, 52.0 hours in all, starting 2026-03-01 00:00
-        next    Cut around 2026-03-12 (uncertain: after a gap)
-                87.5 mol to go, at 9.4 a day over 32.0 recent hours
-
-      """,
-  }
-}
-
-test "a night may begin or end at the grower's own midnight" with scenarios {
-  plan_text = """
-    zone: Australia/Brisbane
-    gap limit: 4h
-    planting: Lettuce
-      sown: 2026-03-01
-      base: 10C
-      milestone Cut: 100 mol
-    """
-  log = """
-    time,temperature,light
-    2026-03-01T04:00Z,,250umol
-    2026-03-01T08:00Z,,250umol
-    2026-03-01T14:00Z,,250umol
-    2026-03-01T20:00Z,,250umol
-    2026-03-01T22:00Z,,250umol
-    2026-03-02T03:00Z,,250umol
-    2026-03-02T04:00Z,,250umol
-    """
-
-  expect warmth(plan_text, log) == CommandResult {
-    stdout: """
-      Readings through 2026-03-02 14:00 AEST
-
-      Lettuce, sown 2026-03-01
-        warmth  not measured
-        chill   not measured
-        light   6.3 mol, 8.0 a day
-        gaps    4 in light, 31.0 hours in all, starting 2026-03-01 00:00
-        next    Cut around 2026-03-14 (uncertain: after a gap)
-                93.7 mol to go, at 8.0 a day over 19.0 recent hours
-
-      """,
-  }
-}
-
-test "a night counts toward the pace of light, and not of warmth" with scenarios {
-  plan_text = """
-    recent days: 1
-    gap limit: 6h
-    planting: Lettuce
-      sown: 2026-03-01
-      base: 10C
-      milestone Cut: 20 C-days, 108 mol
-    """
-  log = """
-    time,temperature,light
-    2026-03-01 06:00,15C,250umol
-    2026-03-01 12:00,15C,250umol
-    2026-03-01 18:00,15C,250umol
-    2026-03-02 06:00,15C,250umol
-    2026-03-02 12:00,15C,250umol
-    2026-03-02 18:00,15C,250umol
-    """
-
-  expect warmth(plan_text, log) == CommandResult {
-    stdout: """
-      Readings through 2026-03-02 18:00 UTC
-
-      Lettuce, sown 2026-03-01
-        warmth  5.0 C-days above 10C
-        chill   0.0 chill-hours below 45F
-        light   21.6 mol, 14.4 a day
-        gaps    1 in temperature, 12.0 hours in all, starting 2026-03-01 18:00
-        gaps    1 in light, 12.0 hours in all, starting 2026-03-01 18:00
-        next    Cut around 2026-03-10 (uncertain: after a gap)
-                15.0 C-days to go, at 5.0 a day over 12.0 recent hours
-                86.4 mol to go, at 10.8 a day over 24.0 recent hours
-
-      """,
-  }
-}
-
-test "a night alone gives no mean" with scenarios {
-  plan_text = """
-    gap limit: 6h
-    planting: Lettuce
-      sown: 2026-03-02
-      base: 10C
-      milestone Cut: 108 mol
-    """
-  log = """
-    time,temperature,light
-    2026-03-01 18:00,15C,250umol
-    2026-03-02 00:00,15C,
-    2026-03-02 06:00,15C,250umol
-    """
-
-  expect warmth(plan_text, log) == CommandResult {
-    stdout: """
-      Readings through 2026-03-02 06:00 UTC
-
-      Lettuce, sown 2026-03-02
-        warmth  1.3 C-days above 10C
-        chill   0.0 chill-hours below 45F
-        light   not measured
-        gaps    1 in light, 6.0 hours in all, starting 2026-03-02 00:00
-        next    Cut: no estimate without recent readings
-                108.0 mol to go
-
-      """,
-  }
-}
-
-test "a night is judged by its whole length, and counted in real hours" with scenarios {
-  plan_text = """
-    zone: Europe/London
-    gap limit: 6h
-    planting: Lettuce
-      sown: 2026-10-24
-      base: 10C
-      milestone Cut: 108 mol
-    """
-  log = """
-    time,temperature,light
-    2026-10-22 18:00,,250umol
-    2026-10-24 06:00,,250umol
-    2026-10-24 12:00,,250umol
-    2026-10-24 18:00,,250umol
-    2026-10-25 06:00,,250umol
-    2026-10-25 12:00,,250umol
-    """
-
-  expect warmth(plan_text, log) == CommandResult {
-    stdout: """
-      Readings through 2026-10-25 12:00 GMT
-
-      Lettuce, sown 2026-10-24
-        warmth  not measured
-        chill   not measured
-        light   16.2 mol, 12.5 a day
-        gaps    2 in light, 19.0 hours in all, starting 2026-10-24 00:00
-        next    Cut around 2026-11-01 (uncertain: after a gap)
-                91.8 mol to go, at 12.5 a day over 31.0 recent hours
-
-      """,
-  }
 }
 
 // Writes the greenhouse down in some way, and returns the lines after the first. A threshold is
