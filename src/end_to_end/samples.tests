@@ -1,4 +1,5 @@
 // The plans and logs that several files of tests start from.
+import ../main { warmth }
 
 // A plan of one planting, which ends with these `lines`.
 pub fn plan_of(
@@ -32,3 +33,15 @@ pub const three_sensors = """
   2026-03-01 00:00,roof,,500umol
   2026-03-01 12:00,roof,,500umol
   """
+
+// Runs the pea's plan with these milestones, and returns the lines from the first milestone on.
+// Each row is "DAY HH:MM,TEMPERATURE,LIGHT", in March.
+pub fn progress(milestones: Str, rows: [Str], settings: Str = "") -> List<Text> {
+  log = "time,temperature,light\n" + rows.map(row => "2026-03-{row}\n").join("")
+  outcome = warmth("{settings}\n{pea}{milestones}", log)
+  expect outcome.stderr == ""
+
+  lines = outcome.stdout.lines().map(line => line.words().list().join(" "))
+  first = lines.find_where(line => line.starts_with("reached") or line.starts_with("next"))
+  lines[(first else panic("there's a milestone"))..]
+}
