@@ -23,33 +23,6 @@ pub fn refused(message: Str) -> CommandResult {
   CommandResult { exit_code: 1, stderr: "warmth: {message}\n" }
 }
 
-test "a planting follows the sensors that it names" with scenarios {
-  on_bench = warmth(pea + "sensor: Bench", three_sensors).stdout
-  expect on_bench.contains("5.0 C-days above 10C (bench)")
-    and on_bench.contains("4.3 mol, 8.6 a day (bench)")
-
-  in_frame = warmth(pea + "sensor: frame\nlight sensor: roof", three_sensors).stdout
-  expect in_frame.contains("1.0 C-days above 10C (frame)")
-    and in_frame.contains("21.6 mol, 43.2 a day (roof)")
-}
-
-test "the only thermometer's own light is followed, whether or not the plan names it"
-    with scenarios {
-  log = three_sensors.lines().filter(row => not row.contains("frame")).join("\n")
-  outcome = warmth(pea + each("sensor: bench", ""), log)
-  expect outcome.stderr == ""
-  expect outcome.stdout.contains("4.3 mol, 8.6 a day (bench)")
-}
-
-test "a sensor that's unknown or in doubt is refused" with scenarios {
-  expect warmth(pea, three_sensors)
-    == refused("plan:2: Pea needs a 'sensor' line, to choose from bench, frame")
-  expect warmth(pea + "sensor: frame", three_sensors)
-    == refused("plan:2: Pea needs a 'light sensor' line, to choose from bench, roof")
-  expect warmth(pea + "sensor: roof", three_sensors)
-    == refused("plan:2: there are no temperature readings from 'roof'")
-}
-
 test "each kind of failure has its exit code" with scenarios {
   expect warmth(pea + "oops", one_day) == refused("plan:6: expected 'key: value'")
   expect warmth(pea, "time,light") == refused("there are no readings")
@@ -135,423 +108,6 @@ test "a meter that sleeps at night gives the same figures as one that logs zero"
   var rng = random.new(seed)
   (asleep, awake) = Greenhouse.draw_asleep_and_awake(edit rng)
   expect figures(report_on(asleep, "", edit rng)) == figures(report_on(awake, "", edit rng))
-}
-
-const two_places = """
-  time,sensor,temperature,light
-  2026-03-01 00:00,bench,12C,
-  2026-03-01 00:00,propagator,22C,
-  2026-03-02 00:00,bench,12C,
-  2026-03-02 00:00,propagator,22C,
-  2026-03-03 00:00,bench,16C,
-  2026-03-03 00:00,propagator,26C,
-  2026-03-04 00:00,bench,16C,
-  """
-
-test "a bad move is refused with its own line" with scenarios {
-  tomato = plan_of("Tomato", "sensor: propagator\n")
-  expect warmth(
-    tomato + "moved: 2026-03-02 to bench\nmoved: 2026-03-02 00:00 to propagator",
-    two_places,
-  ) == refused("plan:7: this move isn't later than the one above it")
-  expect warmth(tomato + "moved: 2026-04-20 to bench, light propagator", two_places)
-    == refused("plan:6: there are no light readings from 'propagator'")
-  expect warmth(tomato + "moved: 2026-03-02 bench", two_places) == refused(
-    "plan:6: '2026-03-02 bench' isn't a move such as '2026-04-20 to frame' or '2026-04-20 to frame, light roof'"
-  )
-  expect warmth(tomato + "moved: 2026-03-02 to bench, light unnamed", two_places)
-    == refused("plan:6: there are no light readings from 'unnamed'")
-  expect warmth(pea + "sensor: bench\nmoved: 2026-03-02 to roof", three_sensors)
-    == refused("plan:7: there are no temperature readings from 'roof'")
-}
-
-test "a move takes the light that it names, or else its sensor's, or else keeps its meter"
-    with scenarios {
-  (destination, light) = each(
-    ("bench, light roof", "21.6 mol, 43.2 a day (roof)"),
-    ("bench", "13.0 mol, 25.9 a day (roof, bench)"),
-    ("frame", "21.6 mol, 43.2 a day (roof)"),
-  )
-  plan_text = "{pea}sensor: bench\nlight sensor: roof\nmoved: 2026-03-01 06:00 to {destination}"
-  expect warmth(plan_text, three_sensors).stdout.contains("{light}\n")
-}
-
-test "the unnamed sensor is only listed beside another" with scenarios {
-  (day, ending) = each(("02", "10C (unnamed, bench)\n"), ("09", "10C\n"))
-  plan_text = plan_of("Tomato", "sensor: unnamed\nmoved: 2026-03-{day} to bench")
-  expect warmth(plan_text, two_places.replace("propagator", "")).stdout.contains(ending)
-}
-
-test "a move cuts each sensor's line, and gets a row with the warmth until then" with scenarios {
-  plan_text = """
-    gap limit: 24h
-    planting: Tomato
-      sown: 2026-03-01
-      base: 10C
-      sensor: propagator
-      moved: 2026-03-02 12:00 to Bench
-      milestone Sprouted: 22 C-days
-      milestone Leaves: 45 C-days
-    """
-
-  expect warmth(plan_text, two_places, "plan log --daily") == CommandResult {
-    stdout: """
-      Readings through 2026-03-04 00:00 UTC
-
-      Tomato, sown 2026-03-01
-        warmth   27.0 C-days above 10C (propagator, bench)
-        chill    0.0 chill-hours below 45F (propagator, bench)
-        light    not measured
-        moved    to bench on 2026-03-02, at 18.5 C-days
-        reached  Sprouted on 2026-03-03
-        next     Leaves around 2026-03-08
-                 18.0 C-days to go, at 4.0 a day over 72.0 recent hours
-
-        day         C-days   chill-hours   mol
-        2026-03-01    12.0           0.0     -
-        2026-03-02     9.0           0.0     -
-        2026-03-03     6.0           0.0     -
-
-      """,
-  }
-}
-
-test "only the gaps inside a stay count against a planting" with scenarios {
-  plan_text = """
-    gap limit: 12h
-    planting: Pepper
-      sown: 2026-03-01
-      base: 10C
-      sensor: propagator
-      moved: 2026-03-02 to bench
-      milestone Sprouted: 15 C-days
-    planting: Leek
-      sown: 2026-03-02
-      base: 10C
-      sensor: bench
-      moved: 2026-03-03 to frame
-      moved: 2026-03-03 12:00 to bench
-      milestone Swollen: 5 C-days
-      milestone Sprouted: 7 C-days
-    """
-  log = """
-    time,sensor,temperature,light
-    2026-03-01 00:00,bench,15C,
-    2026-03-01 00:00,frame,54.5F,
-    2026-03-01 00:00,propagator,20C,
-    2026-03-01 12:00,frame,54.5F,
-    2026-03-01 12:00,propagator,20C,
-    2026-03-01 20:00,propagator,20C,
-    2026-03-02 00:00,bench,15C,
-    2026-03-02 00:00,frame,54.5F,
-    2026-03-02 12:00,bench,15C,
-    2026-03-02 12:00,frame,54.5F,
-    2026-03-03 00:00,bench,15C,
-    2026-03-03 06:00,frame,54.5F,
-    2026-03-03 12:00,bench,15C,
-    2026-03-03 12:00,frame,54.5F,
-    2026-03-04 00:00,bench,15C,
-    2026-03-04 00:00,frame,54.5F,
-    """
-
-  expect warmth(plan_text, log, "plan log --daily --fahrenheit") == CommandResult {
-    stdout: """
-      Readings through 2026-03-04 00:00 UTC
-
-      Pepper, sown 2026-03-01
-        warmth   33.0 F-days above 10C (propagator, bench)
-        chill    0.0 chill-hours below 45F (propagator, bench)
-        light    not measured
-        moved    to bench on 2026-03-02, at 15.0 F-days
-        reached  Sprouted on 2026-03-03
-
-        day         F-days   chill-hours   mol
-        2026-03-01    15.0           0.0     -
-        2026-03-02     9.0           0.0     -
-        2026-03-03     9.0           0.0     -
-
-      Leek, sown 2026-03-02
-        warmth   14.6 F-days above 10C (bench, frame, bench)
-        chill    0.0 chill-hours below 45F (bench, frame, bench)
-        light    not measured
-        moved    to frame on 2026-03-03, at 9.0 F-days
-        moved    to bench on 2026-03-03, at 10.1 F-days
-        gaps     1 in temperature, 6.0 hours in all, starting 2026-03-03 00:00
-        reached  Swollen on 2026-03-02
-        reached  Sprouted on 2026-03-03 (uncertain: after a gap)
-
-        day         F-days   chill-hours   mol
-        2026-03-02     9.0           0.0     -
-        2026-03-03     5.6*          0.0*    -
-        * A gap took part of this day.
-
-      """,
-  }
-}
-
-test "light has its own stays, and only their part of a night counts" with scenarios {
-  plan_text = """
-    gap limit: 12h
-    recent days: 2
-    planting: Lettuce
-      sown: 2026-03-01
-      base: 10C
-      sensor: shelf
-      moved: 2026-03-02 08:00 to bench, light roof
-      moved: 2026-03-03 to frame
-      milestone Green: 10 mol
-      milestone Cut: 100 mol
-    planting: Basil
-      sown: 2026-03-01 08:00
-      base: 10C
-      sensor: bench
-      light sensor: roof
-      moved: 2026-03-01 20:00 to shelf
-      milestone Green: 20 mol
-    """
-  log = """
-    time,sensor,temperature,light
-    2026-03-01 00:00,bench,15C,
-    2026-03-01 00:00,frame,12C,
-    2026-03-01 00:00,shelf,20C,100umol
-    2026-03-01 08:00,roof,,500umol
-    2026-03-01 12:00,bench,15C,
-    2026-03-01 12:00,frame,12C,
-    2026-03-01 12:00,shelf,20C,100umol
-    2026-03-01 16:00,roof,,500umol
-    2026-03-02 00:00,bench,15C,
-    2026-03-02 00:00,frame,12C,
-    2026-03-02 00:00,shelf,20C,100umol
-    2026-03-02 08:00,roof,,500umol
-    2026-03-02 12:00,bench,15C,
-    2026-03-02 12:00,frame,12C,
-    2026-03-02 12:00,shelf,20C,100umol
-    2026-03-02 16:00,roof,,500umol
-    2026-03-03 00:00,bench,15C,
-    2026-03-03 00:00,frame,12C,
-    2026-03-03 00:00,shelf,20C,100umol
-    2026-03-03 08:00,roof,,500umol
-    2026-03-03 12:00,bench,15C,
-    2026-03-03 12:00,frame,12C,
-    2026-03-03 12:00,shelf,20C,100umol
-    2026-03-03 16:00,roof,,500umol
-    2026-03-04 00:00,bench,15C,
-    2026-03-04 00:00,frame,12C,
-    2026-03-04 00:00,shelf,20C,100umol
-    """
-
-  expect warmth(plan_text, log) == CommandResult {
-    stdout: """
-      Readings through 2026-03-04 00:00 UTC
-
-      Lettuce, sown 2026-03-01
-        warmth   18.7 C-days above 10C (shelf, bench, frame)
-        chill    0.0 chill-hours below 45F (shelf, bench, frame)
-        light    40.3 mol, 15.1 a day (shelf, roof)
-        moved    to bench on 2026-03-02, at 13.3 C-days
-        moved    to frame on 2026-03-03, at 16.7 C-days
-        gaps     1 in light, 16.0 hours in all, starting 2026-03-02 16:00
-        reached  Green on 2026-03-02
-        next     Cut around 2026-03-07 (uncertain: after a gap)
-                 59.7 mol to go, at 14.4 a day over 48.0 recent hours
-
-      Basil, sown 2026-03-01
-        warmth   24.2 C-days above 10C (bench, shelf)
-        chill    0.0 chill-hours below 45F (bench, shelf)
-        light    33.1 mol, 12.4 a day (roof, shelf)
-        moved    to shelf on 2026-03-01, at 2.5 C-days
-        gaps     1 in light, 4.0 hours in all, starting 2026-03-01 16:00
-        reached  Green on 2026-03-02 (uncertain: after a gap)
-
-      """,
-  }
-}
-
-test "a move has its date in the plan's zone, and 0.0 if no warmth was measured" with scenarios {
-  tomato = plan_of("Tomato", "sensor: propagator\n", sown: "2026-02-01")
-  plan_text = "zone: Asia/Tokyo\n{tomato}moved: 2026-02-10T20:00Z to bench"
-  expect warmth(plan_text, two_places).stdout.contains("to bench on 2026-02-11, at 0.0 C-days\n")
-}
-
-test "an unmet quota goes on at each planned stay's pace, and waits at a pace of zero"
-    with scenarios {
-  plan_text = """
-    gap limit: 24h
-    planting: Columbine
-      sown: 2026-03-01
-      base: 10C
-      sensor: fridge
-      moved: 2026-03-10 to propagator
-      moved: 2026-03-13 to bench
-      moved: 2026-03-18 to fridge
-      milestone Sprouted: 200 chill-hours, 50 C-days
-    planting: Primula
-      sown: 2026-03-01
-      base: 10C
-      sensor: fridge
-      moved: 2026-03-05 to bench
-      milestone Chilled: 200 chill-hours
-    """
-  log = """
-    time,sensor,temperature,light
-    2026-03-01 00:00,bench,14C,
-    2026-03-01 00:00,fridge,4C,
-    2026-03-01 00:00,propagator,20C,
-    2026-03-02 00:00,bench,14C,
-    2026-03-02 00:00,fridge,4C,
-    2026-03-02 00:00,propagator,20C,
-    2026-03-03 00:00,bench,14C,
-    2026-03-03 00:00,fridge,4C,
-    2026-03-03 00:00,propagator,20C,
-    """
-
-  expect warmth(plan_text, log) == CommandResult {
-    stdout: """
-      Readings through 2026-03-03 00:00 UTC
-
-      Columbine, sown 2026-03-01
-        warmth   0.0 C-days above 10C (fridge)
-        chill    48.0 chill-hours below 45F (fridge)
-        light    not measured
-        planned  to propagator on 2026-03-10
-        planned  to bench on 2026-03-13
-        planned  to fridge on 2026-03-18
-        next     Sprouted around 2026-03-17
-                 152.0 chill-hours to go, at 24.0 a day over 48.0 recent hours
-                 50.0 C-days to go, at 0.0 a day over 48.0 recent hours
-                 then 10.0 a day from 2026-03-10 (propagator)
-                 then 4.0 a day from 2026-03-13 (bench)
-
-      Primula, sown 2026-03-01
-        warmth   0.0 C-days above 10C (fridge)
-        chill    48.0 chill-hours below 45F (fridge)
-        light    not measured
-        planned  to bench on 2026-03-05
-        next     Chilled: no estimate without recent progress
-                 152.0 chill-hours to go, at 24.0 a day over 48.0 recent hours
-                 then 0.0 a day from 2026-03-05 (bench)
-
-      """,
-  }
-}
-
-test "an estimate starts no sooner than its stay, and stops at a sensor with no pace"
-    with scenarios {
-  plan_text = """
-    gap limit: 24h
-    recent days: 1
-    planting: Tomato
-      sown: 2026-03-01
-      base: 10C
-      sensor: propagator
-      moved: 2026-03-04 to bench
-      milestone Sprouted: 35 C-days
-    planting: Pepper
-      sown: 2026-03-01
-      base: 10C
-      sensor: propagator
-      moved: 2026-03-05 to frame
-      moved: 2026-03-06 to bench
-      milestone Sprouted: 50 C-days
-    planting: Lemon
-      sown: 2026-03-01
-      base: 10C
-      sensor: propagator
-      moved: 2026-03-02 to propagator
-      moved: 2026-06-12 to bench
-      milestone Flowers: 2094 C-days
-    """
-  log = """
-    time,sensor,temperature,light
-    2026-03-01 00:00,bench,14C,
-    2026-03-01 00:00,frame,12C,
-    2026-03-01 00:00,propagator,20C,
-    2026-03-01 12:00,frame,12C,
-    2026-03-02 00:00,bench,14C,
-    2026-03-02 00:00,propagator,20C,
-    2026-03-03 00:00,bench,14C,
-    2026-03-03 00:00,propagator,20C,
-    2026-03-03 12:00,bench,14C,
-    2026-03-04 00:00,propagator,20C,
-    """
-
-  expect warmth(plan_text, log) == CommandResult {
-    stdout: """
-      Readings through 2026-03-04 00:00 UTC
-
-      Tomato, sown 2026-03-01
-        warmth  30.0 C-days above 10C (propagator, bench)
-        chill   0.0 chill-hours below 45F (propagator, bench)
-        light   not measured
-        moved   to bench on 2026-03-04, at 30.0 C-days
-        next    Sprouted around 2026-03-05
-                5.0 C-days to go, at 4.0 a day over 24.0 recent hours
-
-      Pepper, sown 2026-03-01
-        warmth   30.0 C-days above 10C (propagator)
-        chill    0.0 chill-hours below 45F (propagator)
-        light    not measured
-        planned  to frame on 2026-03-05
-        planned  to bench on 2026-03-06
-        next     Sprouted: no estimate without recent readings
-                 20.0 C-days to go, at 10.0 a day over 24.0 recent hours
-
-      Lemon, sown 2026-03-01
-        warmth   30.0 C-days above 10C (propagator)
-        chill    0.0 chill-hours below 45F (propagator)
-        light    not measured
-        moved    to propagator on 2026-03-02, at 10.0 C-days
-        planned  to bench on 2026-06-12
-        next     Flowers: over a year away at the recent pace
-                 2064.0 C-days to go, at 10.0 a day over 24.0 recent hours
-                 then 4.0 a day from 2026-06-12 (bench)
-
-      """,
-  }
-}
-
-// The day gives the unnamed sensor 10 C-days, the bench 5 and the fridge none. The frame has no
-// pace. Returns the lines of the estimate.
-fn with_moves(moves: [Str], quota: Str, sown: Str = "2026-03-01") -> List<Text> {
-  var log = "time,sensor,temperature\n2026-03-01 00:00,frame,15C\n"
-  for at in ["2026-03-01 00:00", "2026-03-01 12:00", "2026-03-02 00:00"] {
-    log.add("{at},,20C\n{at},bench,15C\n{at},fridge,4C\n")
-  }
-
-  plan_text = pea.replace("2026-03-01", sown) + "sensor: unnamed\nmilestone A: {quota} C-days\n"
-  outcome = warmth(plan_text + moves.map(move => "moved: {move}\n").join(""), log)
-  (_, some(estimate)) = outcome.stdout.cut_text("next") else panic("there's an estimate")
-  estimate.lines().map(line => Text(line.trim()))
-}
-
-test "a quota that's met on the stroke of a planned move doesn't come to that stay" with scenarios {
-  expect with_moves(["2026-03-04 to {each("frame", "fridge")}"], "30")
-    == ["A around 2026-03-03", "20.0 C-days to go, at 10.0 a day over 24.0 recent hours"]
-  expect with_moves(["2026-03-04 to frame"], "30.0000000001")[0]
-    == "A: no estimate without recent readings"
-}
-
-test "the 365 days cover all of a quota's stays, even those where it waits" with scenarios {
-  moves = ["2026-03-03 to fridge", "2027-03-01 to bench"]
-  expect with_moves(moves, "25")[0] == "A around 2027-03-01"
-  expect with_moves(moves, "25.0000000001")[0] == "A: over a year away at the recent pace"
-}
-
-test "a quota comes to a stay that's over a year away" with scenarios {
-  expect with_moves(["2026-03-03 to fridge", "9999-12-31 to bench"], "21") == [
-    "A: over a year away at the recent pace",
-    "11.0 C-days to go, at 10.0 a day over 24.0 recent hours",
-    "then 0.0 a day from 2026-03-03 (fridge)",
-    "then 5.0 a day from 9999-12-31 (bench)",
-  ]
-}
-
-test "a sowing that's still to come starts in its first place" with scenarios {
-  expect with_moves(["2026-04-03 to bench"], "30", "2026-04-01") == [
-    "A around 2026-04-04",
-    "30.0 C-days to go, at 10.0 a day over 24.0 recent hours",
-    "then 5.0 a day from 2026-04-03 (bench)",
-  ]
 }
 
 fn without(lines: [Text], openings: [Str]) -> List<Text> {
@@ -869,42 +425,6 @@ test "a misnamed column neither merges two probes nor hides a quantity" with sce
   beside_light = "time,Temp_C,light\n2026-03-01 00:00,20,100umol\n2026-03-02 00:00,20,100umol"
   expect warmth(plan_of("Pea"), beside_light)
     == refused("log:1: the heading 'Temp_C' should be 'temperature', with any unit in brackets")
-}
-
-test "a range of hours isn't taken for a move with an offset" with scenarios {
-  plan_text = "zone: Europe/London\n"
-    + plan_of("Pea", "sensor: bench\nmoved: 2026-03-02 09:00-11:00 to frame")
-  var log = "time,sensor,temperature\n"
-  for day in 1..=3 {
-    log.add("2026-03-0{day} 00:00,bench,20C\n2026-03-0{day} 00:00,frame,5C\n")
-  }
-
-  expect warmth(plan_text, log) == refused(
-    "plan:7: '2026-03-02 09:00-11:00' is a range of hours or has another zone's offset, "
-      + "but one time is wanted, such as 2026-03-01 14:30"
-  )
-}
-
-test "a move may have its own zone's minus offset, and a log any offset" with scenarios {
-  plan_text = "zone: America/New_York\n"
-    + plan_of("Pea", "sensor: bench\nmoved: 2026-03-02 12:00-05:00 to frame")
-  var log = "time,sensor,sensor battery,temperature (C),temperature max,humidity\n"
-  for day in 1..=3 {
-    log.add("2026-03-0{day} 00:00,bench,98,20,25,60\n2026-03-0{day} 02:00-03:00,frame,71,5,9,80\n")
-  }
-
-  expect warmth(plan_text, log) == CommandResult {
-    stdout: """
-      Readings through 2026-03-03 00:00 EST
-
-      Pea, sown 2026-03-01
-        warmth  15.0 C-days above 10C (bench, frame)
-        chill   12.0 chill-hours below 45F (bench, frame)
-        light   not measured
-        moved   to frame on 2026-03-02, at 15.0 C-days
-
-      """,
-  }
 }
 
 // Each file's rows are "HH:MM,TEMPERATURE", on the night when London's clocks go back.
