@@ -1,5 +1,6 @@
 // When a milestone was reached, and whether its date is uncertain.
-import server/scenarios
+import server/scenarios { CommandResult }
+import ../main { warmth }
 import ./samples { progress }
 
 test "a quota that's met at midnight belongs to the day that earned it" with scenarios {
@@ -36,6 +37,55 @@ test "dates are the grower's own" with scenarios {
   rows = ["01 05:00Z,34C,", "01 17:00Z,34C,", "02 05:00Z,34C,"]
   expect progress("milestone A: 23 C-days", rows, "zone: America/New_York")
     == ["reached A on 2026-03-01"]
+}
+
+test "a day when the clocks go forward has 23 hours, for a quota and for a pace" with scenarios {
+  plan_text = """
+    zone: Europe/London
+    gap limit: 24h
+    planting: Primula
+      sown: 2026-03-28
+      base: 10C
+      milestone Swollen: 47 chill-hours
+      milestone Chilled: 47.1 chill-hours
+    planting: Columbine
+      sown: 2026-04-10
+      base: 10C
+      milestone Chilled: 48 chill-hours
+    """
+  log = """
+    time,temperature
+    2026-03-28 00:00,4C
+    2026-03-29 00:00,4C
+    2026-03-30 00:00,4C
+    2026-03-31 00:00,4C
+    """
+
+  expect warmth(plan_text, log, "plan log --daily") == CommandResult {
+    stdout: """
+      Readings through 2026-03-31 00:00 BST
+
+      Primula, sown 2026-03-28
+        warmth   0.0 C-days above 10C
+        chill    71.0 chill-hours below 45F
+        light    not measured
+        reached  Swollen on 2026-03-29
+        reached  Chilled on 2026-03-30
+
+        day         C-days   chill-hours   mol
+        2026-03-28     0.0          24.0     -
+        2026-03-29     0.0          23.0     -
+        2026-03-30     0.0          24.0     -
+
+      Columbine, sown 2026-04-10
+        warmth  not measured
+        chill   not measured
+        light   not measured
+        next    Chilled around 2026-04-11
+                48.0 chill-hours to go, at 24.0 a day over 71.0 recent hours
+
+      """,
+  }
 }
 
 test "a gap marks the dates after it, and not one earlier that day" with scenarios {

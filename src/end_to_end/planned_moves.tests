@@ -1,7 +1,7 @@
 // How moves that are still to come change an estimate.
 import server/scenarios { CommandResult }
 import ../main { warmth }
-import ./samples { pea }
+import ./samples { pea, plan_of }
 
 // The day gives the unnamed sensor 10 C-days, the bench 5 and the fridge none. The frame has no
 // pace. Returns the lines of the estimate.
@@ -182,4 +182,66 @@ test "a quota that's met on the stroke of a planned move doesn't come to that st
     == ["A around 2026-03-03", "20.0 C-days to go, at 10.0 a day over 24.0 recent hours"]
   expect with_moves(["2026-03-04 to frame"], "30.0000000001")[0]
     == "A: no estimate without recent readings"
+}
+
+test "a quota is met exactly at a planned move, after going out and in again" with scenarios {
+  moves = """
+    sensor: bench
+    moved: 2026-03-02 08:00 to frame
+    moved: 2026-03-02 16:00 to bench
+    moved: 2026-03-03 08:00 to frame
+    moved: 2026-03-03 16:00 to bench
+    moved: 2026-03-04 to fridge
+    """
+  plan_text = plan_of("Pea", "{moves}\nmilestone Sprouted: 26 C-days")
+    + plan_of("Bean", "{moves}\nmilestone Sprouted: 26.0001 C-days", settings: "")
+  log = """
+    time,sensor,temperature
+    2026-03-01 00:00,bench,20C
+    2026-03-01 00:00,frame,14C
+    2026-03-01 00:00,fridge,4C
+    2026-03-02 00:00,bench,20C
+    2026-03-02 00:00,frame,14C
+    2026-03-02 00:00,fridge,4C
+    """
+
+  expect warmth(plan_text, log) == CommandResult {
+    stdout: """
+      Readings through 2026-03-02 00:00 UTC
+
+      Pea, sown 2026-03-01
+        warmth   10.0 C-days above 10C (bench)
+        chill    0.0 chill-hours below 45F (bench)
+        light    not measured
+        planned  to frame on 2026-03-02
+        planned  to bench on 2026-03-02
+        planned  to frame on 2026-03-03
+        planned  to bench on 2026-03-03
+        planned  to fridge on 2026-03-04
+        next     Sprouted around 2026-03-03
+                 16.0 C-days to go, at 10.0 a day over 24.0 recent hours
+                 then 4.0 a day from 2026-03-02 (frame)
+                 then 10.0 a day from 2026-03-02 (bench)
+                 then 4.0 a day from 2026-03-03 (frame)
+                 then 10.0 a day from 2026-03-03 (bench)
+
+      Bean, sown 2026-03-01
+        warmth   10.0 C-days above 10C (bench)
+        chill    0.0 chill-hours below 45F (bench)
+        light    not measured
+        planned  to frame on 2026-03-02
+        planned  to bench on 2026-03-02
+        planned  to frame on 2026-03-03
+        planned  to bench on 2026-03-03
+        planned  to fridge on 2026-03-04
+        next     Sprouted: no estimate without recent progress
+                 16.1 C-days to go, at 10.0 a day over 24.0 recent hours
+                 then 4.0 a day from 2026-03-02 (frame)
+                 then 10.0 a day from 2026-03-02 (bench)
+                 then 4.0 a day from 2026-03-03 (frame)
+                 then 10.0 a day from 2026-03-03 (bench)
+                 then 0.0 a day from 2026-03-04 (fridge)
+
+      """,
+  }
 }

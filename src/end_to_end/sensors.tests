@@ -1,7 +1,7 @@
 // Which sensors a planting follows when it's sown.
 import server/scenarios
 import ../main { refused, warmth }
-import ./samples { pea, three_sensors }
+import ./samples { pea, plan_of, three_sensors }
 
 test "a planting follows the sensors that it names" with scenarios {
   on_bench = warmth(pea + "sensor: Bench", three_sensors).stdout
@@ -28,4 +28,10 @@ test "a sensor that's unknown or in doubt is refused" with scenarios {
     == refused("plan:2: Pea needs a 'light sensor' line, to choose from bench, roof")
   expect warmth(pea + "sensor: roof", three_sensors)
     == refused("plan:2: there are no temperature readings from 'roof'")
+}
+
+test "the sensors to choose from are listed by name, whichever logged first" with scenarios {
+  log = "time,sensor,temperature\n2026-03-01 00:00,frame,5C\n2026-03-01 00:00,bench,20C\n"
+  expect warmth(plan_of("Pea"), log)
+    == refused("plan:2: Pea needs a 'sensor' line, to choose from bench, frame")
 }
