@@ -1,6 +1,6 @@
 import random
+import ./logs/collector { Collector }
 import ./plan { Plan }
-import ./readings { Collector }
 
 // The sensors cross the thresholds, so their paces aren't whole, and the stays can be tiny.
 test "a quota comes to just the stays that begin before it's met, however near the tie" (

@@ -2,9 +2,9 @@
 import cli
 import io
 import system
+import ./logs/collector { Collector }
 import ./mistake { Invalid, Mistake, Place }
 import ./plan { Plan }
-import ./readings { Collector }
 import ./report { report }
 import ./style { Style }
 

@@ -1,7 +1,7 @@
 // These tests take generated files all the way to the report.
 import time
+import ./logs/collector { Collector }
 import ./mistake { Mistake }
-import ./readings { Collector }
 
 fn report_of(plan_text: Str, log: Str, lists_days: Bool = true) -> Text? {
   parsed = Plan.parse("plan", plan_text)

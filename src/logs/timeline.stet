@@ -1,9 +1,9 @@
 // Gives each row its time. When the clocks go back they show some times twice, and only the order
 // of a sensor's rows can tell which is meant. Where that order can't be trusted, a row is refused.
-import ./mistake { Mistake }
-import ./readings { Quantity }
-import ./series { Instant }
-import ./units { Level }
+import ../mistake { Mistake }
+import ../readings { Quantity }
+import ../series { Instant }
+import ../units { Level }
 
 // The instants at which the clocks showed a row's time, which differ only in a repeated hour. There
 // an offset says whether it `is_second`. A time without one has a `doubt`, which is what to tell

@@ -1,0 +1,261 @@
+// Reads the sensors' CSV files, and gathers their rows into a series for each sensor and quantity.
+import csv
+import unicode
+import zone { Zone }
+import ../mistake { Invalid, Place }
+import ../readings { Channel, Quantity, Readings, unnamed_sensor }
+import ../series { GapLimit, Instant, Point, Series }
+import ../units { Level, Measurement }
+import ./timeline { Row, RowTime, Timeline }
+
+// `unit` comes from a heading such as "temperature (F)", and is empty if there's none.
+type Column { index: Size, unit: Text }
+
+fn Column.cell(self, cells: [Text]) -> Str { cells[@index].trim() }
+
+type Columns { time: Column, sensor: Column?, quantities: List<(Quantity, Column)> }
+
+fn find_column(headings: [Text], wanted: Str) -> Column? {
+  var found: Column? = none
+  for index, heading in headings {
+    (name, rest) = heading.cut('(')
+    if not unicode.trim(name).equals_no_case_ascii(wanted) { continue }
+    if found is not none { fail Invalid("there are two {wanted} columns") }
+    found = Column { index, unit: unicode.trim(unicode.trim(rest else "").trim_suffix(")")) }
+  }
+
+  found
+}
+
+// A heading that begins with `stem` was probably meant as the column of this name.
+table OptionalColumn | stem: Str | advice: Str {
+  sensor             | "sensor"  | ""
+  temperature        | "temp"    | ", with any unit in brackets"
+  light              | "light"   | ", with any unit in brackets"
+}
+
+// Ignoring a misnamed column would merge the sensors, or lose a quantity, without a word.
+fn refuse_misnamed(headings: [Text]) {
+  for column in OptionalColumn.all {
+    if find_column(headings, column.name) is not none { continue }
+    for heading in headings {
+      written = unicode.trim(heading)
+      if written.lower_ascii().starts_with(column.stem) {
+        fail Invalid("the heading '{written}' should be '{column.name}'{column.advice}")
+      }
+    }
+  }
+}
+
+fn find_columns(headings: [Text]) -> Columns {
+  time = find_column(headings, "time") else fail Invalid("the heading needs a time column")
+  if not time.unit.is_empty() {
+    fail Invalid("give the time zone in the plan or in each time, and not in the heading")
+  }
+
+  refuse_misnamed(headings)
+  var quantities = List<(Quantity, Column)>()
+  for quantity in Quantity.all {
+    if find_column(headings, quantity.name) is some(column) { quantities.push((quantity, column)) }
+  }
+
+  if quantities.is_empty() {
+    fail Invalid("the heading needs a temperature or a light column")
+  }
+
+  Columns { time, sensor: find_column(headings, "sensor"), quantities }
+}
+
+fn parse_time(text: Str, clocks: Zone, place: Place) -> RowTime {
+  parsed =
+    zone.parse_iso8601(text) else fail Invalid("'{text}' isn't a time such as 2026-03-01 14:30")
+  match parsed.moment_in(clocks) {
+    :unique(moment) => if parsed.offset is not none
+        and clocks.to_moment(clocks.to_local(moment)) is :ambiguous(first, second) {
+      RowTime { first: first.ms(), second: second.ms(), is_second: moment >= second }
+    } else {
+      RowTime { first: moment.ms(), second: moment.ms() }
+    }
+    :skipped(_, _) => fail Invalid("the clocks skipped '{text}'")
+    :ambiguous(first, second) => RowTime {
+      first: first.ms(),
+      second: second.ms(),
+      doubt: place.mistake(
+        "the clocks showed '{text}' twice, so it needs an offset such as +01:00"
+      ),
+    }
+  }
+}
+
+fn parse_level(text: Str, quantity: Quantity, default_unit: Str) -> Level {
+  match quantity {
+    :temperature => Measurement.parse(text, default_unit).temperature()
+    :light => Measurement.parse(text, default_unit).light()
+  } catch problem {
+    fail Invalid("the {quantity.name} '{text}' {problem.message}")
+  }
+}
+
+// `file` is an index into the Collector's `files`.
+type Entry { point: Point, file: Size, line: Int }
+
+// Gathers rows from any number of files, in any order.
+pub type Collector {
+  error_values: Set<Level>,
+  files: List<Text> = [],
+  entries: Map<Channel, List<Entry>> = Map(),
+  error_times: Map<Text, Set<Instant>> = Map(),
+  timeline: Timeline = Timeline(),
+}
+  claim every channel, entries in @entries {
+    channel.quantity != :temperature
+      or every entry in entries { not @error_values.has(entry.point.level) }
+  }
+
+  claim every method { @error_values == old @error_values }
+
+pub fn Collector.new(take error_values: Set<Level>) -> Collector {
+  claim result.error_values == old error_values
+
+  Collector { error_values }
+}
+
+pub fn Collector.add_file(edit self, file: Str, text: Str, clocks: Zone) {
+  @add_rows(file, text, clocks) catch csv.ParseError(e) {
+    fail Place { file, line: e.line }.mistake("{e.kind.message()}")
+  }
+}
+
+fn Collector.add_rows(edit self, file: Str, text: Str, clocks: Zone) {
+  @files.push(file)
+  var rows = csv.reader(text, ',')  // A named_reader would refuse ignored columns with one name.
+  headings: List<Text> = if rows.next() { rows.row } else { [] }
+  columns = find_columns(headings) catch e {
+    fail Place { file, line: rows.line }.mistake(e.message)
+  }
+
+  while rows.next() {
+    place = Place { file, line: rows.line }
+    if rows.row.size != headings.size {
+      fail place.mistake("{csv.ErrorKind.wrong_cell_count.message()}")
+    }
+
+    @add_row(rows.row, place, columns, clocks) catch Invalid(e) { fail place.mistake(e.message) }
+  }
+}
+
+fn Collector.add_row(edit self, cells: [Text], place: Place, columns: Columns, clocks: Zone) {
+  if columns.quantities.all(((_, column)) => column.cell(cells).is_empty()) { return }
+
+  name = if columns.sensor is some(column) { unicode.trim(column.cell(cells)) } else { "" }
+  var row = Row {
+    file: @files.size - 1,
+    sensor: unicode.name_key(if name.is_empty() { unnamed_sensor } else { name }),
+    time: parse_time(columns.time.cell(cells), clocks, place),
+    levels: [],
+  }
+
+  for (quantity, column) in columns.quantities {
+    invariant every pair in row.levels {
+      if pair is (:temperature, some(kept)) { not @error_values.has(kept) }
+    }
+
+    cell = column.cell(cells)
+    if cell.is_empty() { continue }
+    level = parse_level(cell, quantity, column.unit)
+    is_error = quantity == :temperature and @error_values.has(level)
+    row.levels.push((quantity, if is_error { none } else { level }))
+  }
+
+  at = @timeline.add(row, columns.quantities.map(((quantity, _)) => quantity))
+  for (quantity, reading) in row.levels {
+    level = reading else {
+      @error_times.get_or_insert(row.sensor, Set()).add(at)
+      continue
+    }
+
+    edit entries = @entries.get_or_insert(Channel { sensor: row.sensor, quantity }, [])
+    entries.push(Entry { point: Point { at, level }, file: row.file, line: place.line })
+  }
+}
+
+fn Collector.place(self, entry: Entry) -> Place {
+  Place { file: @files[entry.file], line: entry.line }
+}
+
+// No entry's reading is missing from `points`, and none is made up.
+spec fn has_just(points: [Point], entries: [Entry]) -> Bool {
+  (every entry in entries { points.has(entry.point) }) and every point in points {
+    any entry in entries { entry.point == point }
+  }
+}
+
+spec fn have_conflict(entries: [Entry]) -> Bool {
+  any a in entries {
+    any b in entries { a.point.at == b.point.at and a.point.level != b.point.level }
+  }
+}
+
+// Exports often overlap, so a reading that's repeated exactly is kept once.
+fn Collector.distinct_points(self, quantity: Quantity, entries: [Entry]) -> List<Point> {
+  claim if succeeds { has_just(result, entries) }
+  claim if succeeds {
+    every i in 1..result.size { result[i - 1].at < result[i].at }
+  }
+
+  claim if fails { have_conflict(entries) }
+
+  in_order = entries.sorted_by(entry => entry.point.at)
+  var points = List<Point>()
+  for i, entry in in_order {
+    invariant every k in 0..i { points.has(in_order[k].point) }
+    invariant if i == 0 { points.is_empty() } else { points.last() == in_order[i - 1].point }
+
+    if i == 0 or in_order[i - 1].point.at < entry.point.at {
+      points.push(entry.point)
+    } else if in_order[i - 1].point != entry.point {
+      other = @place(in_order[i - 1]).text()
+      fail @place(entry).mistake(
+        "this {quantity.name} differs from the one at {other}, for the same sensor and time"
+      )
+    }
+  }
+
+  points
+}
+
+pub fn Collector.readings(self, gap_limit: GapLimit) -> Readings {
+  // Each sensor's series has just its own readings, and the grower's gap limit.
+  claim if succeeds {
+    every channel, entries in @entries {
+      result.channels.get(channel) is some(series)
+        and series.gap_limit == gap_limit
+        and has_just(series.points, entries)
+    }
+  }
+
+  claim if succeeds {
+    every channel, _ in result.channels { @entries.has(channel) }
+  }
+
+  // No line is drawn to or from an error value.
+  claim if succeeds {
+    every channel, series in result.channels {
+      channel.quantity != :temperature
+        or every point in series.points { not @error_values.has(point.level) }
+    }
+  }
+
+  claim if fails {
+    @timeline.doubt() is not none or any _, entries in @entries { have_conflict(entries) }
+  }
+
+  if @timeline.doubt() is some(doubt) { fail doubt }
+
+  var channels = Map<Channel, Series>()
+  for channel, entries in @entries {
+    channels[channel] = Series { points: @distinct_points(channel.quantity, entries), gap_limit }
+  }
+
+  Readings { channels, error_times: @error_times }
+}
