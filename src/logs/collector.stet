@@ -6,65 +6,8 @@ import ../mistake { Invalid, Place }
 import ../readings { Channel, Quantity, Readings, unnamed_sensor }
 import ../series { GapLimit, Instant, Point, Series }
 import ../units { Level, Measurement }
+import ./columns { Columns }
 import ./timeline { Row, RowTime, Timeline }
-
-// `unit` comes from a heading such as "temperature (F)", and is empty if there's none.
-type Column { index: Size, unit: Text }
-
-fn Column.cell(self, cells: [Text]) -> Str { cells[@index].trim() }
-
-type Columns { time: Column, sensor: Column?, quantities: List<(Quantity, Column)> }
-
-fn find_column(headings: [Text], wanted: Str) -> Column? {
-  var found: Column? = none
-  for index, heading in headings {
-    (name, rest) = heading.cut('(')
-    if not unicode.trim(name).equals_no_case_ascii(wanted) { continue }
-    if found is not none { fail Invalid("there are two {wanted} columns") }
-    found = Column { index, unit: unicode.trim(unicode.trim(rest else "").trim_suffix(")")) }
-  }
-
-  found
-}
-
-// A heading that begins with `stem` was probably meant as the column of this name.
-table OptionalColumn | stem: Str | advice: Str {
-  sensor             | "sensor"  | ""
-  temperature        | "temp"    | ", with any unit in brackets"
-  light              | "light"   | ", with any unit in brackets"
-}
-
-// Ignoring a misnamed column would merge the sensors, or lose a quantity, without a word.
-fn refuse_misnamed(headings: [Text]) {
-  for column in OptionalColumn.all {
-    if find_column(headings, column.name) is not none { continue }
-    for heading in headings {
-      written = unicode.trim(heading)
-      if written.lower_ascii().starts_with(column.stem) {
-        fail Invalid("the heading '{written}' should be '{column.name}'{column.advice}")
-      }
-    }
-  }
-}
-
-fn find_columns(headings: [Text]) -> Columns {
-  time = find_column(headings, "time") else fail Invalid("the heading needs a time column")
-  if not time.unit.is_empty() {
-    fail Invalid("give the time zone in the plan or in each time, and not in the heading")
-  }
-
-  refuse_misnamed(headings)
-  var quantities = List<(Quantity, Column)>()
-  for quantity in Quantity.all {
-    if find_column(headings, quantity.name) is some(column) { quantities.push((quantity, column)) }
-  }
-
-  if quantities.is_empty() {
-    fail Invalid("the heading needs a temperature or a light column")
-  }
-
-  Columns { time, sensor: find_column(headings, "sensor"), quantities }
-}
 
 fn parse_time(text: Str, clocks: Zone, place: Place) -> RowTime {
   parsed =
@@ -130,7 +73,7 @@ fn Collector.add_rows(edit self, file: Str, text: Str, clocks: Zone) {
   @files.push(file)
   var rows = csv.reader(text, ',')  // A named_reader would refuse ignored columns with one name.
   headings: List<Text> = if rows.next() { rows.row } else { [] }
-  columns = find_columns(headings) catch e {
+  columns = Columns.find(headings) catch e {
     fail Place { file, line: rows.line }.mistake(e.message)
   }
 
@@ -167,7 +110,7 @@ fn Collector.add_row(edit self, cells: [Text], place: Place, columns: Columns, c
     row.levels.push((quantity, if is_error { none } else { level }))
   }
 
-  at = @timeline.add(row, columns.quantities.map(((quantity, _)) => quantity))
+  at = @timeline.add(row, columns)
   for (quantity, reading) in row.levels {
     level = reading else {
       @error_times.get_or_insert(row.sensor, Set()).add(at)

@@ -4,6 +4,7 @@ import ../mistake { Mistake }
 import ../readings { Quantity }
 import ../series { Instant }
 import ../units { Level }
+import ./columns { Columns }
 
 // The instants at which the clocks showed a row's time, which differ only in a repeated hour. There
 // an offset says whether it `is_second`. A time without one has a `doubt`, which is what to tell
@@ -43,7 +44,7 @@ pub fn Timeline.new() -> Timeline { Timeline {} }
 
 // A file carries on from an earlier one if that stopped in the same repeated hour, with the same
 // quantities, and the two don't seem to overlap. One that begins with an offset has no need to.
-fn Timeline.carries_on(self, earlier: Row, row: Row, columns: [Quantity]) -> Bool {
+fn Timeline.carries_on(self, earlier: Row, row: Row, columns: Columns) -> Bool {
   row.time.doubt is not none
     and earlier.time.shares_hour(row.time)
     and earlier.levels.all(((quantity, _)) => columns.has(quantity))
@@ -60,8 +61,8 @@ fn Timeline.same_hour(self, row: Row) -> List<Placed> {
   )
 }
 
-// Returns the row's time. `columns` has the quantities that its file has columns for.
-pub fn Timeline.add(edit self, row: Row, columns: [Quantity]) -> Instant {
+// Returns the row's time. `columns` are its file's.
+pub fn Timeline.add(edit self, row: Row, columns: Columns) -> Instant {
   claim if succeeds { result == row.time.first or result == row.time.second }
 
   var at = if row.time.is_second { row.time.second } else { row.time.first }
