@@ -2,11 +2,12 @@
 import csv
 import unicode
 import zone { Zone }
-import ../mistake { Invalid, Place }
+import ../mistake { Invalid, Mistake, Place }
 import ../readings { Channel, Quantity, Readings, unnamed_sensor }
 import ../series { GapLimit, Instant, Point, Series }
 import ../units { Level, Measurement }
 import ./columns { Columns }
+import ./sorting { Conflict, Entry, distinct_points, has_just, have_conflict }
 import ./timeline { Row, RowTime, Timeline }
 
 fn parse_time(text: Str, clocks: Zone, place: Place) -> RowTime {
@@ -38,9 +39,6 @@ fn parse_level(text: Str, quantity: Quantity, default_unit: Str) -> Level {
     fail Invalid("the {quantity.name} '{text}' {problem.message}")
   }
 }
-
-// `file` is an index into the Collector's `files`.
-type Entry { point: Point, file: Size, line: Int }
 
 // Gathers rows from any number of files, in any order.
 pub type Collector {
@@ -126,45 +124,10 @@ fn Collector.place(self, entry: Entry) -> Place {
   Place { file: @files[entry.file], line: entry.line }
 }
 
-// No entry's reading is missing from `points`, and none is made up.
-spec fn has_just(points: [Point], entries: [Entry]) -> Bool {
-  (every entry in entries { points.has(entry.point) }) and every point in points {
-    any entry in entries { entry.point == point }
-  }
-}
-
-spec fn have_conflict(entries: [Entry]) -> Bool {
-  any a in entries {
-    any b in entries { a.point.at == b.point.at and a.point.level != b.point.level }
-  }
-}
-
-// Exports often overlap, so a reading that's repeated exactly is kept once.
-fn Collector.distinct_points(self, quantity: Quantity, entries: [Entry]) -> List<Point> {
-  claim if succeeds { has_just(result, entries) }
-  claim if succeeds {
-    every i in 1..result.size { result[i - 1].at < result[i].at }
-  }
-
-  claim if fails { have_conflict(entries) }
-
-  in_order = entries.sorted_by(entry => entry.point.at)
-  var points = List<Point>()
-  for i, entry in in_order {
-    invariant every k in 0..i { points.has(in_order[k].point) }
-    invariant if i == 0 { points.is_empty() } else { points.last() == in_order[i - 1].point }
-
-    if i == 0 or in_order[i - 1].point.at < entry.point.at {
-      points.push(entry.point)
-    } else if in_order[i - 1].point != entry.point {
-      other = @place(in_order[i - 1]).text()
-      fail @place(entry).mistake(
-        "this {quantity.name} differs from the one at {other}, for the same sensor and time"
-      )
-    }
-  }
-
-  points
+fn Collector.explain(self, conflict: Conflict, quantity: Quantity) -> Mistake {
+  other = @place(conflict.first).text()
+  @place(conflict.second)
+    .mistake("this {quantity.name} differs from the one at {other}, for the same sensor and time")
 }
 
 pub fn Collector.readings(self, gap_limit: GapLimit) -> Readings {
@@ -197,7 +160,8 @@ pub fn Collector.readings(self, gap_limit: GapLimit) -> Readings {
 
   var channels = Map<Channel, Series>()
   for channel, entries in @entries {
-    channels[channel] = Series { points: @distinct_points(channel.quantity, entries), gap_limit }
+    points = distinct_points(entries) catch conflict { fail @explain(conflict, channel.quantity) }
+    channels[channel] = Series { points, gap_limit }
   }
 
   Readings { channels, error_times: @error_times }
