@@ -1,44 +1,14 @@
 // Reads the sensors' CSV files, and gathers their rows into a series for each sensor and quantity.
 import csv
-import unicode
 import zone { Zone }
 import ../mistake { Invalid, Mistake, Place }
-import ../readings { Channel, Quantity, Readings, unnamed_sensor }
+import ../readings { Channel, Quantity, Readings }
 import ../series { GapLimit, Instant, Point, Series }
-import ../units { Level, Measurement }
+import ../units { Level }
 import ./columns { Columns }
+import ./row { Row }
 import ./sorting { Conflict, Entry, distinct_points, has_just, have_conflict }
-import ./timeline { Row, RowTime, Timeline }
-
-fn parse_time(text: Str, clocks: Zone, place: Place) -> RowTime {
-  parsed =
-    zone.parse_iso8601(text) else fail Invalid("'{text}' isn't a time such as 2026-03-01 14:30")
-  match parsed.moment_in(clocks) {
-    :unique(moment) => if parsed.offset is not none
-        and clocks.to_moment(clocks.to_local(moment)) is :ambiguous(first, second) {
-      RowTime { first: first.ms(), second: second.ms(), is_second: moment >= second }
-    } else {
-      RowTime { first: moment.ms(), second: moment.ms() }
-    }
-    :skipped(_, _) => fail Invalid("the clocks skipped '{text}'")
-    :ambiguous(first, second) => RowTime {
-      first: first.ms(),
-      second: second.ms(),
-      doubt: place.mistake(
-        "the clocks showed '{text}' twice, so it needs an offset such as +01:00"
-      ),
-    }
-  }
-}
-
-fn parse_level(text: Str, quantity: Quantity, default_unit: Str) -> Level {
-  match quantity {
-    :temperature => Measurement.parse(text, default_unit).temperature()
-    :light => Measurement.parse(text, default_unit).light()
-  } catch problem {
-    fail Invalid("the {quantity.name} '{text}' {problem.message}")
-  }
-}
+import ./timeline { Timeline }
 
 // Gathers rows from any number of files, in any order.
 pub type Collector {
@@ -86,28 +56,7 @@ fn Collector.add_rows(edit self, file: Str, text: Str, clocks: Zone) {
 }
 
 fn Collector.add_row(edit self, cells: [Text], place: Place, columns: Columns, clocks: Zone) {
-  if columns.quantities.all(((_, column)) => column.cell(cells).is_empty()) { return }
-
-  name = if columns.sensor is some(column) { unicode.trim(column.cell(cells)) } else { "" }
-  var row = Row {
-    file: @files.size - 1,
-    sensor: unicode.name_key(if name.is_empty() { unnamed_sensor } else { name }),
-    time: parse_time(columns.time.cell(cells), clocks, place),
-    levels: [],
-  }
-
-  for (quantity, column) in columns.quantities {
-    invariant every pair in row.levels {
-      if pair is (:temperature, some(kept)) { not @error_values.has(kept) }
-    }
-
-    cell = column.cell(cells)
-    if cell.is_empty() { continue }
-    level = parse_level(cell, quantity, column.unit)
-    is_error = quantity == :temperature and @error_values.has(level)
-    row.levels.push((quantity, if is_error { none } else { level }))
-  }
-
+  row = Row.parse(cells, columns, @files.size - 1, place, clocks, @error_values) else return
   at = @timeline.add(row, columns)
   for (quantity, reading) in row.levels {
     level = reading else {

@@ -1,6 +1,8 @@
 import random { Rng }
 import time
 import tzdata
+import ../readings { unnamed_sensor }
+import ../units { Measurement }
 
 fn temperature(text: Str) -> Level {
   Measurement.parse(text).temperature() catch _ { panic("that's a temperature") }

@@ -3,27 +3,8 @@
 import ../mistake { Mistake }
 import ../readings { Quantity }
 import ../series { Instant }
-import ../units { Level }
 import ./columns { Columns }
-
-// The instants at which the clocks showed a row's time, which differ only in a repeated hour. There
-// an offset says whether it `is_second`. A time without one has a `doubt`, which is what to tell
-// the grower if there's no choosing between them.
-pub data RowTime {
-  first: Instant,
-  second: Instant,
-  is_second: Bool = false,
-  doubt: Mistake? = none,
-}
-
-// Both times are in the one hour that the clocks repeated.
-fn RowTime.shares_hour(self, other: RowTime) -> Bool {
-  max(@first, other.first) < min(@second, other.second)
-}
-
-// `file` is the file's position on the command line. An error value has no level, so that it can't
-// matter which one the probe wrote.
-pub data Row { file: Size, sensor: Text, time: RowTime, levels: List<(Quantity, Level?)> }
+import ./row { Row }
 
 // A row's instant, and all the quantities that its sensor has given for that instant so far.
 type Placed { row: Row, at: Instant, given: List<Quantity> }
@@ -45,11 +26,11 @@ pub fn Timeline.new() -> Timeline { Timeline {} }
 // A file carries on from an earlier one if that stopped in the same repeated hour, with the same
 // quantities, and the two don't seem to overlap. One that begins with an offset has no need to.
 fn Timeline.carries_on(self, earlier: Row, row: Row, columns: Columns) -> Bool {
-  row.time.doubt is not none
+  row.time is :ambiguous(_, _)
     and earlier.time.shares_hour(row.time)
     and earlier.levels.all(((quantity, _)) => columns.has(quantity))
     and not @same_hour(row).any(other => {
-      other.row.time.first == row.time.first
+      other.row.time.on_the_clock() == row.time.on_the_clock()
         and other.row.levels.any(level => row.levels.has(level))
     })
 }
@@ -63,29 +44,32 @@ fn Timeline.same_hour(self, row: Row) -> List<Placed> {
 
 // Returns the row's time. `columns` are its file's.
 pub fn Timeline.add(edit self, row: Row, columns: Columns) -> Instant {
-  claim if succeeds { result == row.time.first or result == row.time.second }
+  claim if succeeds { row.time.can_mean(result) }
 
-  var at = if row.time.is_second { row.time.second } else { row.time.first }
+  var at = row.time.earliest()
   var given = row.levels.map(((quantity, _)) => quantity)
   if @latest.get(row.sensor) is some(previous)
       and (previous.row.file == row.file or @carries_on(previous.row, row, columns)) {
-    if row.time.doubt is not none and not previous.can_precede(row, at) { at = row.time.second }
+    if row.time is :ambiguous(shown, _) and not previous.can_precede(row, at) { at = shown.second }
 
     // A row in a repeated hour has to be in order with the rows on both sides of it.
-    if row.time.doubt is some(doubt) and not previous.can_precede(row, at) { fail doubt }
-    if previous.row.time.doubt is some(doubt) and at < previous.at { fail doubt }
+    if row.time is :ambiguous(_, needs_offset) and not previous.can_precede(row, at) {
+      fail needs_offset
+    }
+
+    if previous.row.time is :ambiguous(_, needs_offset) and at < previous.at { fail needs_offset }
 
     if at == previous.at {
       for quantity in previous.given { given.push_unique(quantity) }
     }
 
     if previous.row.file != row.file { @followers.push(row) }
-  } else if row.time.doubt is not none {
+  } else if row.time is :ambiguous(_, _) {
     @openers.push(row)
   }
 
   placed = Placed { row, at, given }
-  if row.time.first != row.time.second { @shown_twice.push(placed) }
+  if row.time is not :ordinary(_) { @shown_twice.push(placed) }
   @latest[row.sensor] = placed
   at
 }
@@ -94,8 +78,8 @@ pub fn Timeline.add(edit self, row: Row, columns: Columns) -> Instant {
 fn shows_going_back(rows: [Placed]) -> Bool {
   for i in 1..rows.size {
     (above, time) = (rows[i - 1], rows[i].row.time)
-    is_in_order = time.doubt is not none or above.at < rows[i].at
-    if is_in_order and time.first < above.row.time.first { return true }
+    is_in_order = time is :ambiguous(_, _) or above.at < rows[i].at
+    if is_in_order and time.on_the_clock() < above.row.time.on_the_clock() { return true }
   }
 
   false
@@ -117,12 +101,17 @@ fn Timeline.is_upset_by_copy(self, follower: Row) -> Bool {
   (own, followed) = (files[position], files[position - 1])
 
   has_moved_copy = files.any(file => {
-    are_copies(file, own, placed => placed.row.time.first)
+    are_copies(file, own, placed => placed.row.time.on_the_clock())
       and not are_copies(file, own, placed => placed.at)
   })
 
   is_followed = files[..position].map(file => are_copies(file, followed, placed => placed.at))
   has_moved_copy or not is_followed.is_sorted()
+}
+
+fn request_for_offset(row: Row) -> Mistake {
+  :ambiguous(_, needs_offset) = row.time else panic("only an ambiguous time is ever in doubt")
+  needs_offset
 }
 
 // A file that opens in a repeated hour was taken to open before the clocks went back. If another
@@ -131,8 +120,10 @@ pub fn Timeline.doubt(self) -> Mistake? {
   for opener in @openers {
     rows = @same_hour(opener)
     own = rows.filter(placed => placed.row.file == opener.file)
-    if own.size < rows.size and not shows_going_back(own) { return opener.time.doubt }
+    if own.size < rows.size and not shows_going_back(own) { return request_for_offset(opener) }
   }
 
-  @followers.first_where(follower => @is_upset_by_copy(follower))?.time.doubt
+  @followers
+    .first_where(follower => @is_upset_by_copy(follower))
+    .map(follower => request_for_offset(follower))
 }
