@@ -102,10 +102,10 @@ pub fn Collector.readings(self, gap_limit: GapLimit) -> Readings {
   }
 
   claim if fails {
-    @timeline.doubt() is not none or any _, entries in @entries { have_conflict(entries) }
+    @timeline.unsafe_start() is not none or any _, entries in @entries { have_conflict(entries) }
   }
 
-  if @timeline.doubt() is some(doubt) { fail doubt }
+  if @timeline.unsafe_start() is some(needs_offset) { fail needs_offset }
 
   var channels = Map<Channel, Series>()
   for channel, entries in @entries {

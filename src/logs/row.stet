@@ -11,6 +11,8 @@ import ./row_time { RowTime }
 // matter which one the probe wrote.
 pub data Row { file: Size, sensor: Text, time: RowTime, levels: List<(Quantity, Level?)> }
 
+pub fn Row.quantities(self) -> List<Quantity> { @levels.map(((quantity, _)) => quantity) }
+
 // Returns none if the row has no temperature and no light, whatever its time says.
 pub fn Row.parse(
   cells: [Text],
