@@ -27,13 +27,14 @@ test "a quota comes to just the stays that begin before it's met, however near t
   need = each(Need.warmth, :chill)
 
   endless = Quota { need, amount: Fraction(Int.max_value()) }
-  legs = shortfall(pea, endless, 7)?.legs else panic("it's short")
+  whole_route = shortfall(pea, endless, 7)?.route else panic("it's short")
+  legs = whole_route.legs
   expect legs.size == pea.temperature.stays.size
 
   // The total as each leg starts, by adding one leg at a time.
   var totals: List<Fraction> = [pea.total_so_far(need)]
   for i in 1..legs.size {
-    pace = legs[i - 1].pace else panic("every sensor has a pace")
+    pace = whole_route.pace(legs[i - 1]) else panic("every sensor has a pace")
     gain = pace.per_day.times(legs[i].start - legs[i - 1].start).divided_by(Fraction(ms_per_day))
     totals.push(totals[i - 1].plus(gain))
   }
@@ -45,8 +46,8 @@ test "a quota comes to just the stays that begin before it's met, however near t
       if count == 0 { continue }
 
       missing = shortfall(pea, Quota { need, amount }, 7) else panic("it's short")
-      expect missing.legs.size == count
-      expect missing.left.compare(amount.minus(totals[count - 1])) == 0
+      expect missing.route.legs.size == count
+      expect missing.route.left.compare(amount.minus(totals[count - 1])) == 0
     }
   }
 }

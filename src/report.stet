@@ -2,12 +2,13 @@
 import printf { replace_control_chars }
 import unicode
 import ./daily { daily_table }
-import ./estimate { Estimate, Leg, Shortfall, estimate }
+import ./estimate { Estimate, Shortfall, estimate }
 import ./fraction { Fraction }
 import ./growth { Growth }
 import ./milestones { reached }
 import ./plan { Need, Plan, RecentDays }
 import ./readings { Quantity, Readings, unnamed_sensor }
+import ./route { Leg }
 import ./series { Instant, Span }
 import ./stays { Source }
 import ./style { Style, hours }
@@ -65,15 +66,16 @@ fn marked_date(at: Instant, is_uncertain: Bool, style: Style) -> Text {
 fn shortfall_lines(missing: Shortfall, style: Style) -> List<Text> {
   // Rounding up keeps an unmet quota from showing 0.0 to go.
   to_go = "{style.amount(missing.need, missing.amount, :ceiling)} to go"
-  pace = missing.legs[0].pace else return [to_go]
+  pace = missing.route.pace(missing.route.legs[0]) else return [to_go]
   per_day = style.number(missing.need, pace.per_day)
   ["{to_go}, at {per_day} a day over {hours(pace.time)} recent hours"]
-    + missing.legs[1..].filter_map(leg => planned_line(leg, missing.need, style))
+    + missing.route.legs[1..].filter_map(leg => planned_line(missing, leg, style))
 }
 
-fn planned_line(leg: Leg, need: Need, style: Style) -> Text? {
-  pace = try leg.pace
-  "then {style.number(need, pace.per_day)} a day from {style.date(leg.start)} ({leg.sensor})"
+fn planned_line(missing: Shortfall, leg: Leg, style: Style) -> Text? {
+  pace = try missing.route.pace(leg)
+  per_day = style.number(missing.need, pace.per_day)
+  "then {per_day} a day from {style.date(leg.start)} ({leg.sensor})"
 }
 
 fn estimate_rows(name: Str, next: Estimate, style: Style) -> List<List<Text>> {
