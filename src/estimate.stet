@@ -2,7 +2,7 @@
 import ./fraction { Fraction, subtracting_is_exact }
 import ./growth { Growth }
 import ./milestones {
-  follows_gap, has_gained, is_met_by, nothing_is_gained_once_settled, time_gained,
+  follows_gap, has_gained, is_met_by, nothing_is_gained_once_settled, when_quota_was_met,
 }
 import ./plan { Milestone, Need, Quota, RecentDays, includes }
 import ./route { Route }
@@ -42,7 +42,7 @@ fn shortfall(growth: Growth, quota: Quota, recent_days: RecentDays) -> Shortfall
 }
 
 // Returns the millisecond during which the quota would be met, as for a milestone that's reached.
-fn Shortfall.time_met(self) -> Instant {
+fn Shortfall.forecast(self) -> Instant {
   claim if succeeds { result >= @route.last_leg().start }
 
   (first, last) = (@route.legs[0], @route.last_leg())
@@ -54,7 +54,7 @@ fn Shortfall.time_met(self) -> Instant {
   last.start + (wait.rounded(:ceiling).to_int() else panic("it's at most a year")) - 1
 }
 
-// `met` has the times of the quotas that aren't short. One of those can be the latest, if its
+// `met` says when each quota that isn't short was met. One of those can be the latest, if its
 // readings run further than a short one's.
 fn outlook(shortfalls: [Shortfall], met: [Instant]) -> Outlook {
   proved require not shortfalls.is_empty()
@@ -64,8 +64,10 @@ fn outlook(shortfalls: [Shortfall], met: [Instant]) -> Outlook {
       and every missing in shortfalls { missing.route.last_leg().start <= at }
   }
 
-  times = shortfalls.map(missing => missing.time_met()) catch why { return :undated(why) }
-  :expected((times + met).max() else panic("a milestone that isn't reached is short of something"))
+  forecasts = shortfalls.map(missing => missing.forecast()) catch why { return :undated(why) }
+  :expected(
+    (forecasts + met).max() else panic("a milestone that isn't reached is short of something")
+  )
 }
 
 pub fn estimate(growth: Growth, milestone: Milestone, recent_days: RecentDays) -> Estimate {
@@ -90,7 +92,7 @@ pub fn estimate(growth: Growth, milestone: Milestone, recent_days: RecentDays) -
   }
 
   shortfalls = milestone.quotas.filter_map(quota => shortfall(growth, quota, recent_days))
-  met = milestone.quotas.filter_map(quota => time_gained(growth, quota))
+  met = milestone.quotas.filter_map(quota => when_quota_was_met(growth, quota))
   proof nothing_is_gained_once_settled(growth)
   Estimate {
     outlook: outlook(shortfalls, met),

@@ -7,7 +7,12 @@ import ./stays { Source, totals_add_up }
 
 // Returns the millisecond during which the total since the span's start got to `amount`. So a quota
 // that's met on the stroke of midnight belongs to the day that earned it.
-fn time_met(source: Source, measure: Measure, span: Span, amount: Fraction) -> Instant? {
+fn when_total_was_reached(
+  source: Source,
+  measure: Measure,
+  span: Span,
+  amount: Fraction,
+) -> Instant? {
   require amount.is_positive()
 
   claim (result is none) == (source.exact_total(measure, span.start, span.end) < amount.grains())
@@ -70,7 +75,7 @@ pub spec fn has_gained(growth: Growth, quota: Quota, end: Int) -> Bool {
   growth.exact_total(quota.need, growth.planting.sown, end) >= quota.amount.grains()
 }
 
-pub fn time_gained(growth: Growth, quota: Quota) -> Instant? {
+pub fn when_quota_was_met(growth: Growth, quota: Quota) -> Instant? {
   claim (result is not none) == has_gained(growth, quota, growth.span.end)
   claim if result is some(at) {
     growth.planting.sown <= at < growth.span.end
@@ -79,7 +84,7 @@ pub fn time_gained(growth: Growth, quota: Quota) -> Instant? {
 
   source = growth.source(quota.need)
   measure = growth.planting.measure(quota.need)
-  at = try time_met(source, measure, growth.span, quota.amount)
+  at = try when_total_was_reached(source, measure, growth.span, quota.amount)
   prove every end: Int { has_gained(growth, quota, end) == (end > at) } by {
     if end > at {
       totals_add_up(source, measure, growth.span.start, at + 1, end)
@@ -118,7 +123,7 @@ pub fn reached(growth: Growth, milestone: Milestone) -> Reached? {
       (every k in 0..i { has_gained(growth, milestone.quotas[k], end) }) == (end > at)
     }
 
-    at = max(at, try time_gained(growth, quota))
+    at = max(at, try when_quota_was_met(growth, quota))
   }
 
   Reached { at, is_uncertain: follows_gap(growth, milestone, at) }

@@ -28,5 +28,5 @@ test "the search finds the same millisecond as trying each in turn" (
     }
   }
 
-  expect time_met(source, measure, source.span, amount) == expected
+  expect when_total_was_reached(source, measure, source.span, amount) == expected
 }
