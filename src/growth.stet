@@ -1,12 +1,12 @@
 // Totals what a planting's sensors have measured since it was sown.
 import zone { Zone }
 import ./fraction { Fraction }
-import ./nights { nights }
+import ./nights { dark_time }
 import ./plan { Need, Planting }
 import ./readings { Readings }
 import ./sensors { cannot_follow, find_source, is_for }
 import ./series { Instant, Span, ms_per_day }
-import ./stays { Source, Stay }
+import ./stays { Source }
 
 // `span` runs from the sowing to the newest reading of any sensor.
 pub type Growth {
@@ -78,17 +78,7 @@ pub fn Growth.daily_mean(self, need: Need, source: Source) -> Mean? {
   measured = source.total(:time_measured, source.span)
   if not measured.is_positive() { return none }
 
-  dark = match need {
-    :warmth | :chill => 0
-    :light => source.stays.sum(stay => dark_time(stay, @clocks))
-  }
-
-  time = measured.plus(Fraction(dark))
+  time = measured.plus(Fraction(dark_time(need, source, @clocks)))
   total = source.total(@planting.measure(need), source.span)
   Mean { per_day: total.times(ms_per_day).divided_by(time), time }
-}
-
-fn dark_time(stay: Stay, clocks: Zone) -> Int {
-  nights(stay.series, stay.span, clocks)
-    .sum(night => stay.span.overlap(night.start, night.end)?.length() else 0)
 }

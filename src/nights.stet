@@ -1,7 +1,9 @@
 // Some light meters only write in daylight. A log can't show that a silence was dark, so one simple
 // rule says which gaps are taken for nights.
 import zone { Zone }
+import ./plan { Need }
 import ./series { Instant, Series, Span, ms_per_hour }
+import ./stays { Source }
 
 const longest_night = 18 * ms_per_hour
 
@@ -15,7 +17,7 @@ fn has_midnight(gap: Span, clocks: Zone) -> Bool {
 
 // The meter's nights that reach into the span, each of them whole. The silence after its last
 // reading is judged as far as the span's end.
-pub fn nights(meter: Series, span: Span, clocks: Zone) -> List<Span> {
+fn nights(meter: Series, span: Span, clocks: Zone) -> List<Span> {
   // A night's part of the span is a gap. So it adds nothing to a planting's totals, and makes its
   // later dates uncertain.
   claim every night in result {
@@ -33,4 +35,16 @@ pub fn nights(meter: Series, span: Span, clocks: Zone) -> List<Span> {
   }
 
   meter.gaps(widened).filter(gap => gap.length() <= longest_night and has_midnight(gap, clocks))
+}
+
+// The milliseconds that a mean counts as dark, which are each stay's part of its meter's nights.
+// A thermometer has no nights.
+pub fn dark_time(need: Need, source: Source, clocks: Zone) -> Int {
+  match need {
+    :warmth | :chill => 0
+    :light => source.stays.sum(stay => {
+      nights(stay.series, stay.span, clocks)
+        .sum(night => stay.span.overlap(night.start, night.end)?.length() else 0)
+    })
+  }
 }
