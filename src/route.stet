@@ -9,6 +9,13 @@ import ./stays { Source, Stay }
 // A stay that the quota comes to. Its sensor's pace is supposed to hold from `start` on.
 pub data Leg { sensor: Text, start: Instant }
 
+fn Leg.new(growth: Growth, stay: Stay) -> Leg {
+  claim result.start == max(stay.series.settled_until(growth.span.end), stay.span.start)
+
+  settled = stay.series.settled_until(growth.span.end)
+  Leg { sensor: stay.sensor, start: max(settled, stay.span.start) }
+}
+
 // Each sensor's pace, which is none if it has no recent readings.
 type Paces = Map<Text, Mean?>
 
@@ -27,8 +34,7 @@ pub fn Route.new(growth: Growth, need: Need, missing: Fraction, recent_days: Rec
   for stay in source.stays[source.present()..] {
     if legs.last() is some(leg) and not countdown.pass(leg, stay.span.start, paces) { break }
 
-    settled = stay.series.settled_until(growth.span.end)
-    legs.push(Leg { sensor: stay.sensor, start: max(settled, stay.span.start) })
+    legs.push(Leg(growth, stay))
     if not paces.has(stay.sensor) {
       paces[stay.sensor] = recent_pace(growth, need, stay, recent_days)
     }
