@@ -2,6 +2,7 @@
 # Runs a year of readings, one a minute, in which every other one is an error. The log is named
 # twice, as if two exports overlapped.
 set -eu
+. "$(dirname "$0")/calendar.sh"
 
 cat > plan <<END
 gap limit: 2m
@@ -11,17 +12,11 @@ sown: 2026-01-01
 base: 10C
 END
 
-awk 'BEGIN {
-  print "time,temperature (C)"
-  split("31 28 31 30 31 30 31 31 30 31 30 31", days_in)
-  split("20 85 20 -127", values)
-  for (month = 1; month <= 12; month++)
-    for (day = 1; day <= days_in[month]; day++)
-      for (minute = 0; minute < 1440; minute++)
-        printf "2026-%02d-%02d %02d:%02d,%s\n",
-          month, day, minute / 60, minute % 60, values[minute % 4 + 1]
-  print "2027-01-01 00:00,20"
-}' > log
+minutes_of 2026 | awk '
+  BEGIN { print "time,temperature (C)"; split("20 85 20 -127", values) }
+  { print $0 "," values[(NR - 1) % 4 + 1] }
+  END { print "2027-01-01 00:00,20" }
+' > log
 
 "$PROGRAM" plan log log > out
 diff - out <<END

@@ -2,6 +2,7 @@
 # Runs a year of two sensors' readings, one a minute, for a tray that's put out from 06:00 to 18:00
 # each day. The same moves are planned for the next year.
 set -eu
+. "$(dirname "$0")/calendar.sh"
 
 cat > plan <<END
 gap limit: 1m
@@ -13,22 +14,17 @@ milestone Leaves: 500 C-days
 milestone Flowers: 3650 C-days
 END
 
+for date in $(dates_of 2026) $(dates_of 2027); do
+  echo "moved: $date 06:00 to frame"
+  echo "moved: $date 18:00 to bench"
+done >> plan
+
 # Each day has 5 C-days on the bench and 12 chill-hours in the frame.
-awk 'BEGIN {
-  print "time,sensor,temperature"
-  split("31 28 31 30 31 30 31 31 30 31 30 31", days_in)
-  for (year = 2026; year <= 2027; year++)
-    for (month = 1; month <= 12; month++)
-      for (day = 1; day <= days_in[month]; day++) {
-        date = sprintf("%d-%02d-%02d", year, month, day)
-        printf "moved: %s 06:00 to frame\nmoved: %s 18:00 to bench\n", date, date >> "plan"
-        for (minute = 0; year == 2026 && minute < 1440; minute++) {
-          at = sprintf("%s %02d:%02d", date, minute / 60, minute % 60)
-          printf "%s,bench,20C\n%s,frame,4C\n", at, at
-        }
-      }
-  print "2027-01-01 00:00,bench,20C"
-}' > log
+minutes_of 2026 | awk '
+  BEGIN { print "time,sensor,temperature" }
+  { print $0 ",bench,20C"; print $0 ",frame,4C" }
+  END { print "2027-01-01 00:00,bench,20C" }
+' > log
 
 "$PROGRAM" plan log --daily > out
 grep -qF '1825.0 C-days above 10C (bench, frame, bench, ' out

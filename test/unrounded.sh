@@ -2,6 +2,7 @@
 # Plans a year of moves, after a week of unrounded readings that hover at the thresholds each night.
 # Every crossing has its own denominator, so each pace is a fraction with thousands of digits.
 set -eu
+. "$(dirname "$0")/calendar.sh"
 
 # Usage: report SENSORS PLANTINGS HOURS_OF_EACH_DAY'S_MOVES QUOTAS
 report() {
@@ -20,20 +21,18 @@ report() {
     }
   }' > log
 
-  awk -v sensors="$1" -v plantings="$2" -v hours="$3" -v quotas="$4" 'BEGIN {
-    print "gap limit: 3h"
-    split("31 28 31 30 31 30 31 31 30 31 30 31", days_in)
-    per_day = split(hours, hour)
-    for (planting = 0; planting < plantings; planting++) {
-      print "planting: Lemon\nsown: 2025-12-25\nbase: 10C\nchill below: 10C\nsensor: shelf 0"
-      print "milestone Ripe: " quotas
-      for (month = 1; month <= 12; month++)
-        for (day = 1; day <= days_in[month]; day++)
-          for (i = 1; i <= per_day; i++)
-            printf "moved: 2026-%02d-%02d %02d:00 to shelf %d\n",
-              month, day, hour[i], ++moves % sensors
-    }
-  }' > plan
+  echo 'gap limit: 3h' > plan
+  moves=0
+  for _ in $(seq "$2"); do
+    printf 'planting: Lemon\nsown: 2025-12-25\nbase: 10C\nchill below: 10C\nsensor: shelf 0\n'
+    echo "milestone Ripe: $4"
+    for date in $(dates_of 2026); do
+      for hour in $3; do
+        moves=$((moves + 1))
+        printf 'moved: %s %02d:00 to shelf %d\n' "$date" "$hour" $((moves % $1))
+      done
+    done
+  done >> plan
 
   # The limit is in seconds of the processor's time, so a busy machine doesn't use it up.
   (ulimit -t 15 && "$PROGRAM" plan log > out)
