@@ -6,7 +6,7 @@ import ../readings { Channel, Quantity, Readings }
 import ../series { GapLimit, Instant, Point, Series }
 import ../units { Level }
 import ./columns { Columns }
-import ./row { Row }
+import ./row { Row, has_no_error }
 import ./sorting { Conflict, Entry, distinct_points, has_just, have_conflict }
 import ./timeline { Timeline }
 
@@ -57,7 +57,14 @@ fn Collector.add_rows(edit self, file: Str, text: Str, clocks: Zone) {
 
 fn Collector.add_row(edit self, cells: [Text], place: Place, columns: Columns, clocks: Zone) {
   row = Row.parse(cells, columns, @files.size - 1, place, clocks, @error_values) else return
-  at = @timeline.add(row, columns)
+  placed = @timeline.place(row, columns)
+  @add_levels(placed.row, placed.at, place.line)
+  @timeline.record(placed)
+}
+
+fn Collector.add_levels(edit self, row: Row, at: Instant, line: Int) {
+  proved require has_no_error(row.levels, @error_values)
+
   for (quantity, reading) in row.levels {
     level = reading else {
       @error_times.get_or_insert(row.sensor, Set()).add(at)
@@ -65,7 +72,7 @@ fn Collector.add_row(edit self, cells: [Text], place: Place, columns: Columns, c
     }
 
     edit entries = @entries.get_or_insert(Channel { sensor: row.sensor, quantity }, [])
-    entries.push(Entry { point: Point { at, level }, file: row.file, line: place.line })
+    entries.push(Entry { point: Point { at, level }, file: row.file, line })
   }
 }
 

@@ -1,8 +1,8 @@
 // Gives each row its instant. Only the order of a sensor's rows can tell which instant an ambiguous
 // time means, and where that order can't be trusted, the row is refused.
 //
-// `add` places each row after the sensor's previous one, as the rows are read. A later file can
-// show that an earlier one's start wasn't safe, so `unsafe_start` checks those once all are read.
+// Each row is placed after its sensor's previous one, as the rows are read. A later file can show
+// that an earlier one's start wasn't safe, so `unsafe_start` checks those once all are read.
 import ../mistake { Mistake }
 import ../readings { Quantity }
 import ../series { Instant }
@@ -13,7 +13,12 @@ import ./row { Row }
 type Follows = nothing | own_file | earlier_file
 
 // `given` has all the quantities that the row's sensor has given for this instant so far.
-type Placed { row: Row, at: Instant, given: List<Quantity>, follows: Follows }
+pub type Placed {
+  pub readonly row: Row,
+  pub readonly at: Instant,
+  given: List<Quantity>,
+  follows: Follows,
+}
 
 // With no row to follow, an ambiguous time is taken to be before the clocks went back.
 fn Placed.opening(take row: Row) -> Placed {
@@ -58,24 +63,23 @@ pub type Timeline {
 
 pub fn Timeline.new() -> Timeline { Timeline {} }
 
-// Returns the row's instant. `columns` are its file's.
-pub fn Timeline.add(edit self, row: Row, columns: Columns) -> Instant {
-  claim if succeeds { row.time.can_mean(result) }
+// `columns` are those of the row's file. Pass the result to `record` before placing the next row.
+pub fn Timeline.place(self, take row: Row, columns: Columns) -> Placed {
+  claim if succeeds {
+    result.row == old row and result.row.time.can_mean(result.at)
+  }
 
-  placed = @place(row, columns)
-  at = placed.at
-  if row.time is not :ordinary(_) { @in_repeated_hours.push(placed) }
-  @latest[row.sensor] = placed
-  at
-}
-
-fn Timeline.place(self, row: Row, columns: Columns) -> Placed {
   if @latest.get(row.sensor) is some(previous)
       and (previous.row.file == row.file or @carries_on(previous.row, row, columns)) {
     Placed.after(previous, row)
   } else {
     Placed.opening(row)
   }
+}
+
+pub fn Timeline.record(edit self, take placed: Placed) {
+  if placed.row.time is not :ordinary(_) { @in_repeated_hours.push(placed) }
+  @latest[placed.row.sensor] = placed
 }
 
 // A file carries on from an earlier one if that stopped in the same repeated hour, with the same
