@@ -1,6 +1,6 @@
-// A slow model of the report, written from SPEC.md and NOTES.md. It shares no code with the
-// program. Readings differ by at most 4 notches, so every crossing is at a twelfth of an hour. The
-// model walks through those steps, and so never has to split one.
+// A slow model of the report, written from SPEC.md, README.md and NOTES.md. It shares no code with
+// the program. Readings differ by at most 4 notches, so every crossing is at a twelfth of an hour.
+// The model walks through those steps, and so never has to split one.
 import ./greenhouse { Crop, Greenhouse, Kind, Reading, Relocation, Sensor, Target }
 
 const per_hour = 12
