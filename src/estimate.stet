@@ -6,7 +6,7 @@ import ./milestones {
 }
 import ./plan { Milestone, Need, Quota, RecentDays, includes }
 import ./route { Route }
-import ./series { Instant, Span, ms_per_day }
+import ./series { Instant, ms_per_day }
 
 // What's missing from one quota, and the stays that it would be gained in.
 pub data Shortfall { need: Need, amount: Fraction, route: Route } where amount.is_positive()

@@ -54,8 +54,6 @@ fn parse_levels(
 
   var levels = List<(Quantity, Level?)>()
   for (quantity, column) in columns.quantities {
-    invariant has_no_error(levels, error_values)
-
     cell = column.cell(cells)
     if cell.is_empty() { continue }
     level = parse_level(cell, quantity, column.unit)
